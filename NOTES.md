@@ -1,0 +1,39 @@
+# Notes
+
+## Open questions for the owner
+The brief is silent on these, so each has an answer for now.
+
+1. **When does a farm change countries, and when is it washed away?** If the river filled a square, it would drown every farm that it reached, and none could ever get to the other bank. So here the river runs *between* squares, and a shift hands one square to the other country, along with any farm on it. A square with the river on three sides is *marsh*, and a farm there is washed away.
+2. **How small is the grid?** It has five rows of four squares. Each country starts with ten squares and has twelve turns, so the river has to come into play. With an odd number of rows, the second player can't force a draw by mirroring the first.
+3. **Who is the host?** It's a role, which an admin gives out. A host may pair themselves too.
+4. **What if a player stops playing?** There's no clock. A host who isn't in the game can call it off, and then nobody wins.
+
+## Rules that must always hold
+
+### Who may see and do what
+- A **visitor** can read how to play and practice against the computer. They see no game and no name.
+- A **player** is anyone who has signed in. They can watch every game, see the standings, and ask for a game.
+- A **host** is a player who can also pair people, see email addresses, and invite or disable players. An **admin** is a host who also gives out roles.
+- Only a host pairs two people, though either of the two can start a rematch of a game that they've finished.
+- Nobody plays against themselves, and two people have only one game going at a time.
+- Only a game's two players move in it, each on their own turn. Only a player can resign for themselves.
+- Only a game's two players can read or write its notes. Not even an admin can.
+
+### The game
+- A turn is one move: build a farm on an empty, dry square of your own side, or shift one row of the river by one square.
+- Nobody may reverse the shift that their opponent just made.
+- Neighboring rows of the river stay within one column of each other.
+- A farm never moves or changes its builder, and is only lost by being washed away.
+- After each round, and at no other time, every farm pays under the border as it is then. A farm at home pays its builder 3. A farm abroad pays its builder 1 and its new country 2.
+- Nobody loses coins that they've been paid, and nobody is ever left without a move.
+- The game ends after twelve rounds, and the richer country wins.
+- A move is never taken back or made twice, and a game that's over never changes.
+- Nobody gets out of a game that they've moved in except by finishing it or resigning, unless a host who isn't playing calls it off.
+
+## Other rules that a user would notice
+- The countries are Westmark and Eastmere. Westmark moves first in every round, and nobody can pass.
+- Farms cost nothing, and both countries start with no coins. Equal coins at the end are a draw.
+- The river starts straight down the middle. It can go as far as the edge of the map.
+- The top and bottom rows are never marsh. Marsh dries out when its bend opens, but a farm that was washed away doesn't come back.
+- A shift can't be reversed on the very next turn, but can be later. A farm that's brought home pays 3 again.
+- A move that's sent from a screen that is out of date is refused.
