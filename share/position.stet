@@ -111,8 +111,12 @@ pub fn Position.after(self, move: Move) -> Position {
     result.river == @river and result.farms == @farms + [Farm { square, builder: mover(@turn) }]
   }
 
-  claim if move is :shift(_) {
+  claim if move is :shift(shift) {
     result.farms == @farms.filter(farm => not result.river.is_marsh(farm.square))
+      and every row in 0..row_count {
+        result.river.courses[row] - @river.courses[row]
+          == (if row != shift.row { 0 } else if shift.toward == :west { -1 } else { 1 })
+      }
   }
 
   // A harvest is paid after each second move, under the border as that move leaves it.

@@ -1,6 +1,23 @@
 // Who may see and do what. Queries and mutations get their rows from these functions, and don't
 // test the user themselves.
+import calls
 import server/backend { User }
 import ./roles { Role }
+import ./saved_game { Game }
+import ./state { State }
 
 pub fn is_host(user: User) -> Bool { user.role >= Role.host.rank() }
+
+// Everyone who is signed in may watch any game.
+pub fn game(db: State, id: Str) -> Game {
+  db.games.get(id) else fail calls.not_found("There's no such game.")
+}
+
+// Returns the game if this user is playing in it.
+pub fn own_game(db: State, user_id: Str, id: Str) -> Game {
+  claim if succeeds { user_id == result.west_id or user_id == result.east_id }
+
+  found = game(db, id)
+  if found.side_of(user_id) is none { fail calls.forbidden("You aren't playing in this game.") }
+  found
+}

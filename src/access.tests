@@ -2,7 +2,9 @@ import server/access_test { Customer }
 import server/scenarios { anonymous }
 import server/two_worlds
 import ./account { joined, signed_in }
+import ./games { make_moves }
 import ./main { play }
+import ./pairing { paired }
 import ./people { invited }
 
 // This fails if a user can see or change what's another's, or use what's only for staff. It finds
@@ -12,6 +14,7 @@ test "each route keeps users apart" with scenarios {
   access_test.run(play, set_up_users, [
     :shared("/_calls/account/join"),
     :shared("/_calls/reset/*"),
+    :shared("/_calls/games/one"),
   ])
 }
 
@@ -43,8 +46,11 @@ fn set_up_users(name: Str) -> Customer {
   expect signed_out.post("/_calls/sign_out", "").status() == 204
   ((clerk, _), (leaver, leaver_id)) =
     (invited("clerk-{name}", :host), invited("left-{name}", :host))
+  rival = joined("rival-{name}")
+  id = paired(name, "rival-{name}")
+  make_moves(user, rival, id, "A1 D1")
   Customer {
-    people: [user],
+    people: [user, rival],
     staff: [copy admin, copy clerk],  // They may see every user's data.
     staff_only: ["/_calls/people/*", "/_calls/pairing/*"],
     refused: [(signed_out, "/_calls/account/me"), (clerk, only_for_admins)],

@@ -1,8 +1,33 @@
-// A game, as the server saves it.
+// A game, as the server saves it. Only the moves are saved, so the map and the coins can't disagree
+// with them.
+import ../share/grid { Side }
+import ../share/position { Move, Position, replay, turn_count }
+import ../share/status { Status }
 
-pub data Game { west_id: Text, east_id: Text, moved_at: Moment } where west_id != east_id
+pub data Game { west_id: Text, east_id: Text, moves: List<Move> = [], moved_at: Moment }
+  where west_id != east_id
+
+pub fn Game.player(self, side: Side) -> Str {
+  if side is :west { @west_id } else { @east_id }
+}
+
+// Returns none for someone who isn't playing.
+pub fn Game.side_of(self, user_id: Str) -> Side? {
+  claim (result == some(:west)) == (user_id == @west_id)
+  claim (result == some(:east)) == (user_id == @east_id)
+
+  if user_id == @west_id { :west } else if user_id == @east_id { :east } else { none }
+}
 
 // The players' ids in a fixed order, whichever bank each is on.
 pub fn Game.pair(self) -> (Text, Text) {
   if @west_id < @east_id { (@west_id, @east_id) } else { (@east_id, @west_id) }
 }
+
+pub fn Game.is_over(self) -> Bool { @moves.size >= turn_count }
+
+pub fn Game.position(self) -> Position {
+  replay(@moves) else panic("the store's rules only let legal moves in")
+}
+
+pub fn Game.status(self) -> Status { Status.of(@position()) }

@@ -3,6 +3,8 @@
 import server/members
 import server/saved_state
 import server/store
+import ../share/position
+import ./game_changes { keeps_record, moves_fairly }
 import ./saved_game { Game }
 import ./roles { Role }
 
@@ -18,7 +20,7 @@ pub GameIndexes is store.Indexes<Text, Game> {
     @player.add(game.east_id)
 
     // The store refuses a second row with this key, so two people have one game going at most.
-    @pair_in_play.add_unique(game.pair())
+    if not game.is_over() { @pair_in_play.add_unique(game.pair()) }
   }
 }
 
@@ -63,5 +65,24 @@ pub State is saved_state.Stored {
       games.all_changes(before.games, (_, old_game, _) => old_game is not none or is_host)
     kept_hosts_pair = tx.keeps_rule("only a host pairs people", hosts_pair)
     proved require kept_hosts_pair
+
+    games_stay = games.all_changes(before.games, (_, was, now) => keeps_record(was, now))
+    kept_games_stay = tx.keeps_rule("a game keeps its players, and its result", games_stay)
+    proved require kept_games_stay
+
+    fair_moves =
+      games.all_changes(before.games, (_, was, now) => moves_fairly(was, now, tx.user_id))
+    kept_fair_moves = tx.keeps_rule("each move is legal, and made in turn", fair_moves)
+    proved require kept_fair_moves
+  }
+
+  // This also runs when a new release starts, so one whose rules would spoil old games can't.
+  fn invariants(before: State, after: State, edit checks: saved_state.Checks) {
+    are_legal = after.games.all_new_values(
+      before.games,
+      game => game.moves,
+      moves => position.replay(moves) is not none,
+    )
+    checks.guard_rule("every game can be replayed", are_legal)
   }
 }

@@ -1,16 +1,19 @@
 // These tests break each rule in `State.rules` on purpose. The mutations never do, so nothing else
 // would notice if a rule were weakened or removed.
+import ../share/position { moves_of, whole_game }
 
 const host = Role.host.rank()
 
-fn game_of(west_id: Str, east_id: Str) -> Game {
-  Game { west_id, east_id, moved_at: Moment.epoch() }
+fn game_of(west_id: Str, east_id: Str, script: Str = "") -> Game {
+  Game { west_id, east_id, moves: moves_of(script), moved_at: Moment.epoch() }
 }
 
-// Returns whether the rules let `user_id` make this edit, in a State where Ann is playing Bo.
+// Returns whether the rules let `user_id` make this edit, in a State where Ann is playing Bo, and
+// has finished a game with Di.
 fn is_allowed(user_id: Str, role: Int = 0, make_edit: fn(edit State)) -> Bool {
   var before = State {}
-  before.games.insert("1", game_of("ann", "bo"))
+  before.games.insert("1", game_of("ann", "bo", "A1 3<"))
+  before.games.insert("over", game_of("ann", "di", whole_game))
   var after = copy before, tx = saved_state.fake_tx(user_id, Moment.epoch(), role)
   make_edit(edit after)
   saved_state.run_rules(before, after, edit tx)
@@ -26,4 +29,23 @@ test "only a host can set someone else's name" {
 test "only a host pairs people" {
   expect is_allowed("hal", host, current => current.games.put("2", game_of("ann", "cy")))
   expect not is_allowed("ann", current => current.games.put("2", game_of("ann", "cy")))
+}
+
+test "a game keeps its players, and its result" {
+  expect not is_allowed("ann", host, current => current.games.remove(each("1", "over")))
+  swapped = each(game_of("bo", "ann", "A1 3<"), game_of("ann", "cy", "A1 3<"))
+  expect not is_allowed("ann", host, current => current.games.put("1", swapped))
+  redated = Game { ..game_of("ann", "di", whole_game), moved_at: Moment.epoch() + 1h }
+  expect not is_allowed("ann", host, current => current.games.put("over", redated))
+}
+
+fn may_save_moves(user_id: Str, script: Str) -> Bool {
+  is_allowed(user_id, host, current => current.games.put("1", game_of("ann", "bo", script)))
+}
+
+test "each move is legal, and made in turn" {
+  expect may_save_moves("ann", "A1 3< A2")
+  expect not may_save_moves(each("bo", "hal"), "A1 3< A2")
+  expect not may_save_moves("ann", each("A1 3< 3>", "A1 3< A2 D1", "A1", "B1 3<", "B1 3< A2"))
+  expect not is_allowed("cy", host, current => current.games.put("2", game_of("cy", "bo", "A1")))
 }

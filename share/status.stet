@@ -1,0 +1,19 @@
+// How a game stands.
+import ./grid { Side }
+import ./position { Position, mover }
+
+pub type Status = to_move(Side) | won(Side) | drawn
+
+pub fn Status.of(position: Position) -> Status {
+  spec coins = position.coins
+  claim (result is :to_move(_)) == (position.turn < 24)
+  claim if position.turn == 24 {
+    (result == :won(:west)) == (coins.west > coins.east)
+      and (result == :won(:east)) == (coins.east > coins.west)
+  }
+
+  if not position.is_over() { return :to_move(mover(position.turn)) }
+  if position.coins.richer() is some(side) { :won(side) } else { :drawn }
+}
+
+pub fn Status.is_over(self) -> Bool { self is not :to_move(_) }

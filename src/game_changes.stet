@@ -1,0 +1,25 @@
+// How a saved game may change. `State.rules` asks these about each game that a change touches, with
+// none for a game that didn't exist before it, or doesn't after.
+import ./saved_game { Game }
+
+// No game is removed or given other players, and one that's over is left as it is.
+pub fn keeps_record(was: Game?, now: Game?) -> Bool {
+  before = was else return true
+  after = now else return false
+  if before.is_over() { return after == before }
+  after.west_id == before.west_id and after.east_id == before.east_id
+}
+
+// A game begins with no moves. It gains one at a time, which is legal, and is made by the player
+// whose turn it is.
+pub fn moves_fairly(was: Game?, now: Game?, user_id: Str) -> Bool {
+  after = now else return true
+  before = was else return after.moves.is_empty()
+  if after.moves == before.moves { return true }
+
+  turn = before.moves.size
+  after.moves.size == turn + 1
+    and after.moves[..turn] == before.moves
+    and user_id == (if turn % 2 == 0 { before.west_id } else { before.east_id })
+    and before.position().foul(after.moves[turn]) is none
+}

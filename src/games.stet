@@ -1,0 +1,68 @@
+// Watching a game, and moving in it.
+import calls
+import server/backend { Tx, User }
+import ../share/grid { Side }
+import ../share/position { Move, mover }
+import ../share/status { Status }
+import ./access
+import ./account
+import ./saved_game { Game }
+import ./state { State }
+
+// The page works out the map and the coins from `moves`. `my_side` is none for a spectator.
+pub data ShownGame {
+  key id: Text,
+  west: Text,
+  east: Text,
+  my_side: Side?,
+  moves: List<Move>,
+  status: Status,
+  moved_at: Moment,
+}
+
+fn shown(db: State, user: User, id: Str, game: Game) -> ShownGame {
+  ShownGame {
+    id,
+    west: account.name_of(db, game.west_id),
+    east: account.name_of(db, game.east_id),
+    my_side: game.side_of(user.id),
+    moves: game.moves,
+    status: game.status(),
+    moved_at: game.moved_at,
+  }
+}
+
+export query one(user: User, db: State, id: Text) -> ShownGame {
+  shown(db, user, id, access.game(db, id))
+}
+
+// `turn` is how many moves the player had seen when they chose this one.
+export mutation make_move(edit db: State, edit tx: Tx, id: Text, turn: Int, move: Move) {
+  var game = access.own_game(db, tx.user_id, id)
+  check_move(db, game, tx.user_id, turn, move)
+  game.moves.push(move)
+  game.moved_at = tx.now
+  db.games.put(id, game)
+}
+
+// The store's rules would all hold if every move were refused, so this claims just when one is
+// accepted.
+fn check_move(db: State, game: Game, user_id: Str, turn: Int, move: Move) {
+  claim succeeds
+    == (not game.is_over()
+      and turn == game.moves.size
+      and user_id == (if turn % 2 == 0 { game.west_id } else { game.east_id })
+      and game.position().foul(move) is none)
+
+  if game.is_over() { fail calls.invalid("This game is over.") }
+  if turn != game.moves.size {
+    fail calls.invalid("The game has moved on since you chose that. Take another look at the map.")
+  }
+
+  mover_id = game.player(mover(turn))
+  if user_id != mover_id {
+    fail calls.invalid("It's {account.name_of(db, mover_id)}'s turn.")
+  }
+
+  if game.position().foul(move) is some(foul) { fail calls.invalid(foul.reason) }
+}
