@@ -7,6 +7,10 @@
   --radius: 0.7rem;
 }
 
+/* Each country's colors: its ground, its buildings, and text about it. */
+.west { --land: light-dark(#ecd596, #5a4a24); --paint: light-dark(#bb3f2b, #e2634b); --ink: light-dark(#9c3220, #ffa792) }
+.east { --land: light-dark(#b7d698, #33502f); --paint: light-dark(#5a47a8, #9583e6); --ink: light-dark(#4d3b99, #c3b7ff) }
+
 .sign-in { width: 100%; max-width: 24rem; margin-inline: auto }
 .signed-out { visibility: hidden }
 .sign-in-again { width: 26rem; border: 0; background: none; box-shadow: none }

@@ -1,0 +1,17 @@
+// One game, for its players and for anyone who is watching.
+import ./layout { Shell }
+import ./seats { Seats }
+import ./table { GameTable }
+import ../../src/games
+
+view GameScreen(id: Text) at "/games/{id}" in Shell {
+  live game = await Server.games.one(id)
+  live seats = Seats.of(@game)
+
+  <title>"{@seats.headline(@game.status)} · {@game.west} and {@game.east}"</title>
+  <header>
+    <h1>"{@game.west} and {@game.east}"</h1>
+    if @game.my_side is none { <span class="badge">"You're watching"</span> }
+  </header>
+  <GameTable seats={@seats} moves={@game.moves} status={@game.status}/>
+}
