@@ -17,3 +17,11 @@ pub fn Status.of(position: Position) -> Status {
 }
 
 pub fn Status.is_over(self) -> Bool { self is not :to_move(_) }
+
+// The side whose move it is, or that has won.
+pub fn Status.side(self) -> Side? {
+  match self {
+    :to_move(side) | :won(side) => side
+    else => none
+  }
+}

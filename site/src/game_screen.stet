@@ -13,5 +13,10 @@ view GameScreen(id: Text) at "/games/{id}" in Shell {
     <h1>"{@game.west} and {@game.east}"</h1>
     if @game.my_side is none { <span class="badge">"You're watching"</span> }
   </header>
-  <GameTable seats={@seats} moves={@game.moves} status={@game.status}/>
+  <GameTable
+    seats={@seats}
+    moves={@game.moves}
+    status={@game.status}
+    on.move={await Server.games.make_move(id, value.turn, value.move)}
+  />
 }

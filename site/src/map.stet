@@ -51,7 +51,9 @@ fn place(square: Square) -> Text { "translate({square.column * 100} {square.row 
 view Coordinates() {
   for square in squares key square {
     name = square.name()
-    if square.row == 0 { <text x={square.column * 100 + 50} y="-4">{name[..1]}</text> }
+    if square.row == 0 {
+      <text x={square.column * 100 + 50} y="-4">{name[..1]}</text>
+    }
     if square.column == 0 {
       <text x="-42" y={square.row * 100 + 55}>{name[1..]}</text>
       <text x="442" y={square.row * 100 + 55}>{name[1..]}</text>

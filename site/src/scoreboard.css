@@ -23,3 +23,10 @@ small { display: block; color: var(--ink); white-space: nowrap }
 p { margin: 0; font-size: 0.85rem; font-variant-numeric: tabular-nums }
 .coins strong { font-family: var(--font-heading); font-size: 1.9rem; line-height: 1 }
 .income { color: var(--ink); font-weight: 600 }
+
+@media (width < 30rem) {
+  .country { --emblem-size: 1.9rem; gap: 0.2rem; padding: 0.45rem 0.55rem }
+  h2 { font-size: 1rem }
+  p, small { font-size: 0.75rem }
+  .coins strong { font-size: 1.3rem }
+}

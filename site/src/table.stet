@@ -1,24 +1,72 @@
 // A game laid out to be played or watched: the map, with the scores beside it.
-import ../../share/position { Move, replay, round_count }
+import ../../share/position { Move, Position, replay }
 import ../../share/status { Status }
+import ./board { BoardButtons }
 import ./map { MapPicture }
 import ./scoreboard { Scoreboard }
 import ./seats { Seats }
+import ./turn_panel { Proposal, TurnSummary }
 
-pub view GameTable(seats: Seats, moves: List<Move>, status: Status) {
-  live now = replay(moves) else panic("a game has only legal moves")
-  live previous = replay(moves[..max(moves.size - 1, 0)])
-  live active = match status {
-    :to_move(side) | :won(side) => some(side)
-    else => none
+// A move, and the turn that it was chosen for.
+pub data Choice { turn: Int, move: Move }
+
+pub view GameTable(seats: Seats, moves: List<Move>, status: Status, on.move: Choice) {
+  var choice: Choice? = none
+
+  live now = position_at(moves, moves.size)
+  live previous = if moves.is_empty() { none } else { some(position_at(moves, moves.size - 1)) }
+  live can_move = seats.is_my_move(status)
+
+  // A choice lapses when the game moves on, as it may from another device.
+  live chosen = if @can_move and @choice?.turn == moves.size { @choice?.move } else { none }
+  live preview = if @chosen is some(move) and @now.foul(move) is none {
+    some(@now.after(move))
+  } else {
+    none
   }
 
-  <div class="game">
-    <div class="scores"><Scoreboard seats={seats} position={@now} active={@active}/></div>
-    <div class="land"><MapPicture position={@now} previous={@previous}/></div>
-    <div class="turn">
-      <h2>{seats.headline(status)}</h2>
-      <p>"Round {min(@now.turn / 2 + 1, round_count)} of {round_count}"</p>
+  fn choose(move: Move) {
+    @choice = if @chosen == move { none } else { some(Choice { turn: moves.size, move }) }
+  }
+
+  <div class="game" on.keydown.escape={@choice = none}>
+    <Scoreboard seats={seats} position={@now} active={status.side()}/>
+    <div class="board">
+      <MapPicture
+        position={@preview else @now}
+        previous={if @preview is none { @previous } else { some(@now) }}
+      />
+      <BoardButtons
+        seats={seats}
+        position={@now}
+        can_move={@can_move}
+        chosen={@chosen}
+        on.choose={choose(value)}
+      />
+    </div>
+    <div
+      class="turn card"
+      class.mine={@can_move}
+      class.asking={@chosen is not none}
+      aria-live="polite"
+      tabindex="-1"
+    >
+      if @chosen is some(move) {
+        <Proposal
+          key={move}
+          seats={seats}
+          now={@now}
+          move={move}
+          on.confirm={await on.move(Choice { turn: moves.size, move })}
+          on.cancel={@choice = none}
+        />
+      } else {
+        <TurnSummary seats={seats} status={status} now={@now} previous={@previous}/>
+      }
     </div>
   </div>
+}
+
+fn position_at(moves: [Move], turn: Int) -> Position {
+  replay(moves[..turn]) else panic("a game has only legal moves")
 }

@@ -1,0 +1,111 @@
+// Making moves through the page.
+import test_tabs { BrowserTab, css }
+import server/scenarios { becomes_true, kill, start, wait }
+import ../../share/position { moves_of }
+import ../account { joined }
+import ../games { make_moves, moving }
+import ../main { play }
+import ../pairing { new_game }
+
+with scenarios, test_tabs
+
+pub fn choose_square(tab: BrowserTab, name: Str) {
+  tab.click(css("button[aria-label^='{name} in']"))
+}
+
+test "two players take turns, and each sees what the other did" {
+  play(() => {
+    (ann, bo, id) = new_game()
+    (west, east) = (ann.open_tab("/games/{id}"), bo.open_tab("/games/{id}"))
+    expect west.title() == "Your move · Ann and Bo" and east.is_visible("Ann's move")
+    west.click("B1 in Westmark: empty")
+    west.click("Make this move")
+    expect west.is_visible("Bo's move") and west.is_disabled("A1 in Westmark: empty")
+
+    expect becomes_true(5s, () => east.is_visible("Ann built a farm on B1."))
+    east.click("Shift row 1 west")
+    east.click("Make this move")
+    news = "Bo shifted row 1 west. Your farm on B1 is stranded in Eastmere."
+    expect becomes_true(5s, () => west.is_visible(news))
+    expect west.texts(css(".coins")) == ["1 coin", "2 coins"]
+  })
+}
+
+test "a move is previewed, and isn't made until it's confirmed" {
+  play(() => {
+    (ann, bo, id) = new_game()
+    make_moves(ann, bo, id, "A1 C5 A2 D1")
+    tab = ann.open_tab("/games/{id}")
+    tab.click("Shift row 5 east")
+    expect tab.is_visible("Bo's farm on C5 is stranded in Westmark.")
+    expect tab.texts(css(".forecast li")) == ["Your harvest 6 → 8", "Bo's harvest 6 → 4"]
+    expect tab.count(css(".coin.west")) == 8 and tab.count(css(".old-bed")) == 1
+
+    choose_square(tab, "B2")
+    expect tab.texts(css(".forecast li")) == ["Your harvest 6 → 9", "Bo's harvest stays 6"]
+    expect tab.count(css(".farm")) == 5
+    tab.click("Choose again")
+    expect tab.count(css(".farm")) == 4 and tab.is_visible("Your move")
+    expect ann.send(Server.games.one(id)).moves.size == 4
+  })
+}
+
+test "only legal moves are lit, and choosing another says what's wrong with it" {
+  play(() => {
+    (ann, bo, id) = new_game()
+    make_moves(ann, bo, id, "A1 3<")
+    tab = ann.open_tab("/games/{id}")
+    expect tab.count(css(".square.allowed")) == 8 and tab.count(css(".arrow.allowed")) == 6
+    tab.click("Shift row 3 east")
+    expect tab.is_visible("You can't reverse the shift that your opponent just made.")
+    expect not tab.is_visible("Make this move")
+    choose_square(tab, "D1")
+    expect tab.is_visible("You can only build on your own side of the river.")
+  })
+}
+
+test "a spectator has nothing to press" {
+  play(() => {
+    (_, _, id) = new_game()
+    expect joined("Cy").open_tab("/games/{id}").count(css(".board button:not([disabled])")) == 0
+  })
+}
+
+test "a move is made once, whatever the network does" {
+  play(() => {
+    (ann, _, id) = new_game()
+    tab = ann.open_tab("/games/{id}")
+    tab.click("Shift row 2 east")
+    tab.set_network(each(:lost_request(1), :lost_reply(1), :repeat(5s)), only: "make_move")
+    tab.click("Make this move")
+    wait(45s)
+    expect ann.send(Server.games.one(id)).moves == moves_of("2>")
+    expect tab.is_visible("Bo's move") and not tab.screen().contains("moved on")
+  })
+}
+
+test "a move that arrives a round late isn't made" {
+  play(() => {
+    (ann, bo, id) = new_game()
+    tab = ann.open_tab("/games/{id}")
+    choose_square(tab, "A5")
+    tab.set_network(:late_request(3s), only: "make_move")
+    tab.click("Make this move")
+    make_moves(ann, bo, id, "A1 D1")
+    wait(5s)
+    expect tab.screen().contains("The game has moved on")
+    expect ann.send(Server.games.one(id)).moves == moves_of("A1 D1")
+    expect tab.is_visible("Your move") and not tab.is_visible("Make this move")
+  })
+}
+
+test "an open game carries on after the server restarts" {
+  play(() => {
+    (ann, bo, id) = new_game()
+    tab = bo.open_tab("/games/{id}")
+    kill()
+    start([])
+    ann.send(moving(id, 0, "A1"))
+    expect becomes_true(1m, () => tab.is_visible("Your move"))
+  })
+}
