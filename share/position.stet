@@ -45,6 +45,9 @@ pub fn Position.new() -> Position {
 
 pub fn Position.is_over(self) -> Bool { @turn == turn_count }
 
+// The round that's being played, counting from 1. It stays at the last once the game is over.
+pub fn Position.round(self) -> Int { min(@turn / 2 + 1, round_count) }
+
 pub fn Position.farm_at(self, square: Square) -> Farm? {
   @farms.first_where(farm => farm.square == square)
 }
@@ -181,4 +184,9 @@ pub fn replay(moves: [Move]) -> Position? {
   }
 
   position
+}
+
+// For moves that have already been judged, such as a saved game's.
+pub fn position_after(moves: [Move]) -> Position {
+  replay(moves) else panic("a game has only legal moves")
 }

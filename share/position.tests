@@ -8,9 +8,7 @@ pub fn move_of(word: Str) -> Move {
 
 pub fn moves_of(script: Str) -> List<Move> { script.words().list().map(word => move_of(word)) }
 
-pub fn position_of(script: Str) -> Position {
-  replay(moves_of(script)) else panic("that game has a foul in it")
-}
+pub fn position_of(script: Str) -> Position { position_after(moves_of(script)) }
 
 // A whole game, with its harvests worked out by hand.
 //

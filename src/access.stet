@@ -21,3 +21,18 @@ pub fn own_game(db: State, user_id: Str, id: Str) -> Game {
   if found.side_of(user_id) is none { fail calls.forbidden("You aren't playing in this game.") }
   found
 }
+
+pub fn own_games(db: State, user: User) -> List<(Text, Game)> {
+  db.games.all_with_key(it => it.player, user.id).to_list()
+}
+
+// The games that other people have moved in most recently.
+pub fn others_games(db: State, user: User, most: Int) -> List<(Text, Game)> {
+  var found = List<(Text, Game)>()
+  for row in db.games.all_by(it => it.moved_at).reversed() {
+    if found.size == most { break }
+    if row.value().side_of(user.id) is none { found.push((row.key(), row.value())) }
+  }
+
+  found
+}

@@ -20,7 +20,7 @@ pub data ShownGame {
   moved_at: Moment,
 }
 
-fn shown(db: State, user: User, id: Str, game: Game) -> ShownGame {
+pub fn shown(db: State, user: User, id: Str, game: Game) -> ShownGame {
   ShownGame {
     id,
     west: account.name_of(db, game.west_id),

@@ -1,7 +1,7 @@
 // A game, as the server saves it. Only the moves are saved, so the map and the coins can't disagree
 // with them.
 import ../share/grid { Side }
-import ../share/position { Move, Position, replay, turn_count }
+import ../share/position { Move, Position, position_after, turn_count }
 import ../share/status { Status }
 
 pub data Game { west_id: Text, east_id: Text, moves: List<Move> = [], moved_at: Moment }
@@ -26,8 +26,6 @@ pub fn Game.pair(self) -> (Text, Text) {
 
 pub fn Game.is_over(self) -> Bool { @moves.size >= turn_count }
 
-pub fn Game.position(self) -> Position {
-  replay(@moves) else panic("the store's rules only let legal moves in")
-}
+pub fn Game.position(self) -> Position { position_after(@moves) }
 
 pub fn Game.status(self) -> Status { Status.of(@position()) }

@@ -12,12 +12,17 @@ import ./roles { Role }
 pub type UserName = Text
   where not it.is_blank() and it.char_count() <= 100, "Enter a name of up to 100 characters."
 
-pub data GameIndexes { player: store.Index<Text>, pair_in_play: store.Index<(Text, Text)> }
+pub data GameIndexes {
+  player: store.Index<Text>,
+  moved_at: store.Index<Moment>,
+  pair_in_play: store.Index<(Text, Text)>,
+}
 
 pub GameIndexes is store.Indexes<Text, Game> {
   fn add_keys(edit self, _id: Text, game: Game) {
     @player.add(game.west_id)
     @player.add(game.east_id)
+    @moved_at.add(game.moved_at)
 
     // The store refuses a second row with this key, so two people have one game going at most.
     if not game.is_over() { @pair_in_play.add_unique(game.pair()) }

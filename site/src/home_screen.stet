@@ -1,7 +1,39 @@
-// The first screen that a player sees.
+// The first screen that a player sees: their own games, and then other people's.
+import ../../src/lobby
+import ./game_card { GameCards }
 import ./layout { Shell }
+import ./seats { Seats }
 
-view HomeScreen() at "/" in Shell {
+const page_size = 6
+
+view HomeScreen(finished: Size = page_size) at "/" in Shell {
+  live listed = await Server.lobby.list(finished)
+  live waiting_count = @listed.going.count(game => Seats.of(game).is_my_move(game.status))
+
+  if @waiting_count > 0 { <title>"({@waiting_count}) Your move"</title> }
   <h1>"Your games"</h1>
-  <p class="empty">"When a host pairs you with a friend, your game will be here."</p>
+  if @listed.going.is_empty() {
+    <p class="empty">"When a host pairs you with a friend, your game will be here."</p>
+  } else {
+    <div id="going"><GameCards listed={@listed.going}/></div>
+  }
+
+  if @listed.finished_count > 0 {
+    <section id="finished">
+      <h2>"Finished"</h2>
+      <GameCards listed={@listed.finished}/>
+      if @listed.finished.size < @listed.finished_count {
+        <p>
+          <a href="/?finished={@listed.finished.size + page_size}#finished">"Show older games"</a>
+        </p>
+      }
+    </section>
+  }
+
+  if not @listed.to_watch.is_empty() {
+    <section id="to-watch">
+      <h2>"Elsewhere on the river"</h2>
+      <GameCards listed={@listed.to_watch}/>
+    </section>
+  }
 }

@@ -5,7 +5,7 @@ import ../../share/position { Position }
 import ../../share/river { River }
 
 // `previous` is the position one move earlier. The picture shows what that move changed.
-pub view MapPicture(position: Position, previous: Position? = none) {
+pub view MapPicture(position: Position, previous: Position? = none, is_thumbnail: Bool = false) {
   live course = river_path(position.river)
 
   <svg class="map" viewBox="-70 -20 540 540" aria-hidden="true">
@@ -14,13 +14,13 @@ pub view MapPicture(position: Position, previous: Position? = none) {
     for square in squares key square {
       <Plot square={square} is_marsh={position.river.is_marsh(square)}/>
     }
-    <Coordinates/>
+    if not is_thumbnail { <Coordinates/> }
     if previous is some(earlier) and earlier.river != position.river {
       <path class="old-bed" d={river_path(earlier.river)}/>
     }
     <path class="shore" d={@course}/>
     <path class="water" d={@course}/>
-    <path class="current" d={@course}/>
+    if not is_thumbnail { <path class="current" d={@course}/> }
     for farm in position.farms key farm.square { <Farmstead farm={farm} river={position.river}/> }
     if previous is some(earlier) {
       for farm in earlier.farms if not position.farms.has(farm) key farm.square {

@@ -1,5 +1,5 @@
 // A game laid out to be played or watched: the map, with the scores beside it.
-import ../../share/position { Move, Position, replay }
+import ../../share/position { Move, position_after }
 import ../../share/status { Status }
 import ./board { BoardButtons }
 import ./map { MapPicture }
@@ -13,8 +13,13 @@ pub data Choice { turn: Int, move: Move }
 pub view GameTable(seats: Seats, moves: List<Move>, status: Status, on.move: Choice) {
   var choice: Choice? = none
 
-  live now = position_at(moves, moves.size)
-  live previous = if moves.is_empty() { none } else { some(position_at(moves, moves.size - 1)) }
+  live now = position_after(moves)
+  live previous = if moves.is_empty() {
+    none
+  } else {
+    some(position_after(moves[..moves.size - 1]))
+  }
+
   live can_move = seats.is_my_move(status)
 
   // A choice lapses when the game moves on, as it may from another device.
@@ -65,8 +70,4 @@ pub view GameTable(seats: Seats, moves: List<Move>, status: Status, on.move: Cho
       }
     </div>
   </div>
-}
-
-fn position_at(moves: [Move], turn: Int) -> Position {
-  replay(moves[..turn]) else panic("a game has only legal moves")
 }

@@ -8,7 +8,7 @@ import ./seats { Seats }
 pub view TurnSummary(seats: Seats, status: Status, now: Position, previous: Position?) {
   <header>
     <h2>{seats.headline(status)}</h2>
-    <span class="round">"Round {min(now.turn / 2 + 1, round_count)} of {round_count}"</span>
+    <span class="round">"Round {now.round()} of {round_count}"</span>
   </header>
   if now.last_move is some(move) and previous is some(before) {
     <p class="news">

@@ -1,0 +1,32 @@
+// The games that are listed on the first screen.
+import server/backend { User }
+import ./access
+import ./games { ShownGame, shown }
+import ./saved_game { Game }
+import ./state { State }
+
+// `finished` may be just the latest of them, out of `finished_count`.
+pub data Lobby {
+  going: List<ShownGame>,
+  finished: List<ShownGame>,
+  finished_count: Int,
+  to_watch: List<ShownGame>,
+}
+
+const most_to_watch = 6
+
+export query list(user: User, db: State, most_finished: Size) -> Lobby {
+  mine = access.own_games(db, user).reversed().sorted_by(((_, game)) => -game.moved_at.ms())
+  going = mine.filter(((_, game)) => not game.is_over())
+  finished = mine.filter(((_, game)) => game.is_over())
+  Lobby {
+    going: all_shown(db, user, going).sorted_by(game => game.status.side() != game.my_side),
+    finished: all_shown(db, user, finished[..min(finished.size, most_finished)]),
+    finished_count: finished.size,
+    to_watch: all_shown(db, user, access.others_games(db, user, most_to_watch)),
+  }
+}
+
+fn all_shown(db: State, user: User, found: [(Text, Game)]) -> List<ShownGame> {
+  found.map(((id, game)) => shown(db, user, id, game))
+}
