@@ -1,7 +1,7 @@
 // Who may see and do what. Queries and mutations get their rows from these functions, and don't
 // test the user themselves.
 import calls
-import server/backend { User }
+import server/backend { Staff, User }
 import ./roles { Role }
 import ./saved_game { Game }
 import ./state { State }
@@ -35,4 +35,8 @@ pub fn others_games(db: State, user: User, most: Int) -> List<(Text, Game)> {
   }
 
   found
+}
+
+pub fn games_in_play(db: State, _host: Staff) -> List<(Text, Game)> {
+  db.games.all_by(it => it.pair_in_play).to_list()
 }

@@ -20,20 +20,24 @@ pub data ShownGame {
   moved_at: Moment,
 }
 
-pub fn shown(db: State, user: User, id: Str, game: Game) -> ShownGame {
+fn shown(db: State, user_id: Str, id: Str, game: Game) -> ShownGame {
   ShownGame {
     id,
     west: account.name_of(db, game.west_id),
     east: account.name_of(db, game.east_id),
-    my_side: game.side_of(user.id),
+    my_side: game.side_of(user_id),
     moves: game.moves,
     status: game.status(),
     moved_at: game.moved_at,
   }
 }
 
+pub fn all_shown(db: State, user_id: Str, found: [(Text, Game)]) -> List<ShownGame> {
+  found.map(((id, game)) => shown(db, user_id, id, game))
+}
+
 export query one(user: User, db: State, id: Text) -> ShownGame {
-  shown(db, user, id, access.game(db, id))
+  shown(db, user.id, id, access.game(db, id))
 }
 
 // `turn` is how many moves the player had seen when they chose this one.

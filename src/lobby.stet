@@ -1,8 +1,7 @@
 // The games that are listed on the first screen.
 import server/backend { User }
 import ./access
-import ./games { ShownGame, shown }
-import ./saved_game { Game }
+import ./games { ShownGame, all_shown }
 import ./state { State }
 
 // `finished` may be just the latest of them, out of `finished_count`.
@@ -20,13 +19,9 @@ export query list(user: User, db: State, most_finished: Size) -> Lobby {
   going = mine.filter(((_, game)) => not game.is_over())
   finished = mine.filter(((_, game)) => game.is_over())
   Lobby {
-    going: all_shown(db, user, going).sorted_by(game => game.status.side() != game.my_side),
-    finished: all_shown(db, user, finished[..min(finished.size, most_finished)]),
+    going: all_shown(db, user.id, going).sorted_by(game => game.status.side() != game.my_side),
+    finished: all_shown(db, user.id, finished[..min(finished.size, most_finished)]),
     finished_count: finished.size,
-    to_watch: all_shown(db, user, access.others_games(db, user, most_to_watch)),
+    to_watch: all_shown(db, user.id, access.others_games(db, user, most_to_watch)),
   }
-}
-
-fn all_shown(db: State, user: User, found: [(Text, Game)]) -> List<ShownGame> {
-  found.map(((id, game)) => shown(db, user, id, game))
 }

@@ -1,9 +1,31 @@
 // How a game begins: a host pairs two people.
 import calls
+import unicode
 import server/backend { Staff, Tx }
+import ./access
 import ./account
+import ./games { ShownGame }
 import ./saved_game { Game }
-import ./state { State }
+import ./state { database, State }
+
+// The address tells apart two people who have the same name.
+pub data Candidate { key id: Text, name: Text, email: Text }
+
+export query candidates(_host: Staff) -> List<Candidate> {
+  active = database.members().list().items.filter(member => not (member.invited or member.disabled))
+  found = active.map(member => Candidate {
+    id: member.id,
+    name: account.name_of(database.state(), member.id),
+    email: member.name,
+  })
+
+  found.sorted_by(person => unicode.lower(person.name))
+}
+
+// The games that have waited longest for a move come first.
+export query in_play(host: Staff, db: State) -> List<ShownGame> {
+  games.all_shown(db, host.id, access.games_in_play(db, host)).sorted_by(game => game.moved_at)
+}
 
 // Returns the new game's id.
 export mutation pair(

@@ -6,6 +6,7 @@ import ./layout { FormPage }
 import ./account_screen
 import ./game_screen
 import ./home_screen
+import ./host_screen
 import ./people_screen
 import ./reset_screens
 import ./sign_in { SignInForm }

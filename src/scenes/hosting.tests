@@ -1,0 +1,65 @@
+// The host's screen.
+import test_tabs { BrowserTab, css }
+import server/scenarios { becomes_true, wait }
+import ../../share/position { whole_game }
+import ../account { address_of, joined, signed_in }
+import ../games { make_moves }
+import ../main { play }
+import ../pairing { new_game, paired }
+import ../people { invited }
+
+with scenarios, test_tabs
+
+fn choose(tab: BrowserTab, west: Str, east: Str) {
+  tab.type(css(".west select"), "{west} ({address_of(west)})")
+  tab.type(css(".east select"), "{east} ({address_of(east)})")
+}
+
+test "a host pairs two people, who see their game appear" {
+  play(() => {
+    (ann, _, host) =
+      (joined("Ann").open_tab("/"), joined("Bo"), invited("Hal", :host).0.open_tab("/"))
+    host.click("Pair")
+    choose(host, "Bo", "Ann")
+    host.click("Swap banks")
+    host.click("Start the game")
+    expect host.texts(css(".score")) == ["Ann 0", "Bo 0"] and host.value(css(".west select")) == ""
+    expect becomes_true(5s, () => ann.is_visible("Your move"))
+  })
+}
+
+test "a host's mistakes are explained" {
+  play(() => {
+    (_, host) = (new_game(), signed_in("admin").open_tab("/host"))
+    choose(host, "Ann", "Ann")
+    host.click("Start the game")
+    expect host.is_visible("Choose two different people.")
+    choose(host, "Bo", "Ann")
+    host.click("Start the game")
+    expect host.is_visible("Bo and Ann already have a game going.")
+  })
+}
+
+test "a host is offered those who can play, and sees the games in play, stalest first" {
+  play(() => {
+    ((ann, bo, finished), cy, host) = (new_game(), joined("cy"), signed_in("admin"))
+    host.send(Server.people.set_disabled(invited("Di").1, true))
+    host.send(Server.people.invite("Ed", "ed@example.com", :player))
+    make_moves(ann, bo, finished, whole_game)
+    (busy, _) = (paired("Ann", "cy"), paired("Bo", "cy"))
+    wait(1m)
+    make_moves(ann, cy, busy, "A1")
+
+    expect host.send(Server.pairing.candidates()).map(it => it.name) == ["Admin", "Ann", "Bo", "cy"]
+    expect host.open_tab("/host").texts(css(".score")) == ["Bo 0", "cy 0", "Ann 0", "cy 0"]
+  })
+}
+
+test "a player isn't offered the host's screen, and can't open it" {
+  play(() => {
+    tab = joined("Ann").open_tab("/")
+    expect not tab.is_visible("Pair")
+    tab.visit("/host")
+    expect not tab.is_visible("Start the game") and tab.is_visible("Go to your games")
+  })
+}
