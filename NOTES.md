@@ -37,3 +37,5 @@ The brief is silent on these, so each has an answer for now.
 - The top and bottom rows are never marsh. Marsh dries out when its bend opens, but a farm that was washed away doesn't come back.
 - A shift can't be reversed on the very next turn, but can be later. A farm that's brought home pays 3 again.
 - A move that's sent from a screen that is out of date is refused.
+- A player can decline a game until they've made their first move in it. That calls it off, and it counts for nobody.
+- A player can resign at any time, and their opponent then wins, whoever is richer.

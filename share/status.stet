@@ -2,14 +2,16 @@
 import ./grid { Side }
 import ./position { Position, mover }
 
-pub type Status = to_move(Side) | won(Side) | drawn
+pub type Status = to_move(Side) | won(Side) | drawn | resigned(Side) | called_off
 
+// How a game stands if nobody has ended it early.
 pub fn Status.of(position: Position) -> Status {
   spec coins = position.coins
   claim (result is :to_move(_)) == (position.turn < 24)
   claim if position.turn == 24 {
     (result == :won(:west)) == (coins.west > coins.east)
       and (result == :won(:east)) == (coins.east > coins.west)
+      and (result == :drawn) == (coins.east == coins.west)
   }
 
   if not position.is_over() { return :to_move(mover(position.turn)) }
@@ -18,10 +20,15 @@ pub fn Status.of(position: Position) -> Status {
 
 pub fn Status.is_over(self) -> Bool { self is not :to_move(_) }
 
-// The side whose move it is, or that has won.
-pub fn Status.side(self) -> Side? {
+pub fn Status.winner(self) -> Side? {
   match self {
-    :to_move(side) | :won(side) => side
+    :won(side) => side
+    :resigned(side) => side.other()
     else => none
   }
+}
+
+// The side whose move it is, or that has won.
+pub fn Status.side(self) -> Side? {
+  if self is :to_move(side) { side } else { @winner() }
 }

@@ -22,6 +22,15 @@ pub fn own_game(db: State, user_id: Str, id: Str) -> Game {
   found
 }
 
+// Returns why this user may not call off the game, or none if they may.
+pub fn call_off_refusal(found: Game, user_id: Str, role: Int) -> Str? {
+  match found.side_of(user_id) {
+    some(side) if found.has_moved(side) => "You've moved in this game, so finish it or resign."
+    none if role < Role.host.rank() => "Only a host can call off other people's games."
+    else => none
+  }
+}
+
 pub fn own_games(db: State, user: User) -> List<(Text, Game)> {
   db.games.all_with_key(it => it.player, user.id).to_list()
 }
@@ -31,7 +40,10 @@ pub fn others_games(db: State, user: User, most: Int) -> List<(Text, Game)> {
   var found = List<(Text, Game)>()
   for row in db.games.all_by(it => it.moved_at).reversed() {
     if found.size == most { break }
-    if row.value().side_of(user.id) is none { found.push((row.key(), row.value())) }
+    other = row.value()
+    if other.side_of(user.id) is none and other.ending != some(:called_off) {
+      found.push((row.key(), other))
+    }
   }
 
   found

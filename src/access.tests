@@ -1,3 +1,4 @@
+import calls { Seen }
 import server/access_test { Customer }
 import server/scenarios { anonymous }
 import server/two_worlds
@@ -6,6 +7,7 @@ import ./games { make_moves }
 import ./main { play }
 import ./pairing { paired }
 import ./people { invited }
+import ./endings
 
 // This fails if a user can see or change what's another's, or use what's only for staff. It finds
 // each export by itself. What the app is meant to share is listed here.
@@ -15,6 +17,7 @@ test "each route keeps users apart" with scenarios {
     :shared("/_calls/account/join"),
     :shared("/_calls/reset/*"),
     :shared("/_calls/games/one"),
+    :shared("/_calls/games/may_call_off"),
     :shared("/_calls/lobby/list"),
   ])
 }
@@ -40,14 +43,15 @@ const only_for_admins = """
   /_calls/people/set_disabled
   """
 
-// This is called for each of two users, on one server. If the test can't make an export work, it
-// prints a line to add here, and a release waits for that.
+// This is called for each of two users, on one server. It sends the calls that the test can't
+// make work by itself.
 fn set_up_users(name: Str) -> Customer {
   (user, signed_out, admin) = (joined(name), joined("old-{name}"), signed_in("admin"))
   expect signed_out.post("/_calls/sign_out", "").status() == 204
   ((clerk, _), (leaver, leaver_id)) =
     (invited("clerk-{name}", :host), invited("left-{name}", :host))
   rival = joined("rival-{name}")
+  user.send(Server.endings.call_off(paired(name, "rival-{name}"), Seen.of(0)))
   id = paired(name, "rival-{name}")
   make_moves(user, rival, id, "A1 D1")
   Customer {

@@ -23,3 +23,20 @@ pub fn moves_fairly(was: Game?, now: Game?, user_id: Str) -> Bool {
     and user_id == (if turn % 2 == 0 { before.west_id } else { before.east_id })
     and before.position().foul(after.moves[turn]) is none
 }
+
+// A player can only resign for themselves, and can't call off a game that they've moved in, even if
+// they're a host. Nobody else can end a game, except that a host can call it off.
+pub fn ends_fairly(was: Game?, now: Game?, user_id: Str, is_host: Bool) -> Bool {
+  after = now else return true
+  before = was else return after.ending is none
+  if after.ending == before.ending { return true }
+
+  match after.ending {
+    some(:resigned(:west)) => user_id == after.west_id
+    some(:resigned(:east)) => user_id == after.east_id
+    some(:called_off) if user_id == after.west_id => after.moves.is_empty()
+    some(:called_off) if user_id == after.east_id => after.moves.size <= 1
+    some(:called_off) => is_host
+    none => false
+  }
+}

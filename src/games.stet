@@ -36,6 +36,11 @@ pub fn all_shown(db: State, user_id: Str, found: [(Text, Game)]) -> List<ShownGa
   found.map(((id, game)) => shown(db, user_id, id, game))
 }
 
+export query may_call_off(user: User, db: State, id: Text) -> Bool {
+  game = access.game(db, id)
+  not game.is_over() and access.call_off_refusal(game, user.id, user.role) is none
+}
+
 export query one(user: User, db: State, id: Text) -> ShownGame {
   shown(db, user.id, id, access.game(db, id))
 }

@@ -4,8 +4,16 @@ import ../share/grid { Side }
 import ../share/position { Move, Position, position_after, turn_count }
 import ../share/status { Status }
 
-pub data Game { west_id: Text, east_id: Text, moves: List<Move> = [], moved_at: Moment }
-  where west_id != east_id
+// What can end a game before its last move.
+pub type Ending = resigned(Side) | called_off
+
+pub data Game {
+  west_id: Text,
+  east_id: Text,
+  moves: List<Move> = [],
+  ending: Ending? = none,
+  moved_at: Moment,
+} where west_id != east_id
 
 pub fn Game.player(self, side: Side) -> Str {
   if side is :west { @west_id } else { @east_id }
@@ -24,8 +32,18 @@ pub fn Game.pair(self) -> (Text, Text) {
   if @west_id < @east_id { (@west_id, @east_id) } else { (@east_id, @west_id) }
 }
 
-pub fn Game.is_over(self) -> Bool { @moves.size >= turn_count }
+pub fn Game.is_over(self) -> Bool { @ending is not none or @moves.size >= turn_count }
+
+pub fn Game.has_moved(self, side: Side) -> Bool {
+  @moves.size > (if side is :west { 0 } else { 1 })
+}
 
 pub fn Game.position(self) -> Position { position_after(@moves) }
 
-pub fn Game.status(self) -> Status { Status.of(@position()) }
+pub fn Game.status(self) -> Status {
+  match @ending {
+    some(:resigned(side)) => :resigned(side)
+    some(:called_off) => :called_off
+    none => Status.of(@position())
+  }
+}

@@ -4,7 +4,7 @@ import server/members
 import server/saved_state
 import server/store
 import ../share/position
-import ./game_changes { keeps_record, moves_fairly }
+import ./game_changes { ends_fairly, keeps_record, moves_fairly }
 import ./saved_game { Game }
 import ./roles { Role }
 
@@ -79,6 +79,11 @@ pub State is saved_state.Stored {
       games.all_changes(before.games, (_, was, now) => moves_fairly(was, now, tx.user_id))
     kept_fair_moves = tx.keeps_rule("each move is legal, and made in turn", fair_moves)
     proved require kept_fair_moves
+
+    fair_ends =
+      games.all_changes(before.games, (_, was, now) => ends_fairly(was, now, tx.user_id, is_host))
+    kept_fair_ends = tx.keeps_rule("nobody escapes a game, or resigns for another", fair_ends)
+    proved require kept_fair_ends
   }
 
   // This also runs when a new release starts, so one whose rules would spoil old games can't.

@@ -1,6 +1,7 @@
 // These tests break each rule in `State.rules` on purpose. The mutations never do, so nothing else
 // would notice if a rule were weakened or removed.
 import ../share/position { moves_of, whole_game }
+import ./saved_game { Ending }
 
 const host = Role.host.rank()
 
@@ -48,4 +49,20 @@ test "each move is legal, and made in turn" {
   expect not may_save_moves(each("bo", "hal"), "A1 3< A2")
   expect not may_save_moves("ann", each("A1 3< 3>", "A1 3< A2 D1", "A1", "B1 3<", "B1 3< A2"))
   expect not is_allowed("cy", host, current => current.games.put("2", game_of("cy", "bo", "A1")))
+}
+
+fn may_end(user_id: Str, role: Int, ending: Ending) -> Bool {
+  is_allowed(user_id, role, current => _ =
+    current.games.update("1", game => { game.ending = ending }))
+}
+
+test "nobody escapes a game, or resigns for another" {
+  expect may_end("ann", 0, :resigned(:west)) and may_end("bo", 0, :resigned(:east))
+  expect not may_end(each("bo", "hal"), host, :resigned(:west))
+  expect not may_end(each("ann", "hal"), host, :resigned(:east))
+  expect may_end("hal", host, :called_off) and not may_end("cy", 0, :called_off)
+  expect not may_end(each("ann", "bo"), host, :called_off)
+
+  forfeited = Game { ..game_of("hal", "cy"), ending: :resigned(:east) }
+  expect not is_allowed("hal", host, current => current.games.put("2", forfeited))
 }

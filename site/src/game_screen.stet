@@ -1,4 +1,5 @@
 // One game, for its players and for anyone who is watching.
+import ./game_actions { GameActions }
 import ./layout { Shell }
 import ./seats { Seats }
 import ./table { GameTable }
@@ -6,12 +7,13 @@ import ../../src/games
 
 view GameScreen(id: Text) at "/games/{id}" in Shell {
   live game = await Server.games.one(id)
+  live may_call_off = await Server.games.may_call_off(id)
   live seats = Seats.of(@game)
 
   <title>"{@seats.headline(@game.status)} · {@game.west} and {@game.east}"</title>
   <header>
     <h1>"{@game.west} and {@game.east}"</h1>
-    if @game.my_side is none { <span class="badge">"You're watching"</span> }
+    <GameActions game={@game} may_call_off={@may_call_off}/>
   </header>
   <GameTable
     seats={@seats}

@@ -1,14 +1,18 @@
 // Each country's coins, and what its next harvest would be.
 import ../../share/grid { Side }
 import ../../share/position { Position }
+import ../../share/status { Status }
 import ./map { Emblem }
 import ./seats { Seats }
 
-// `active` is the side whose turn it is, or the winner.
-pub view Scoreboard(seats: Seats, position: Position, active: Side?) {
+pub view Scoreboard(seats: Seats, position: Position, status: Status) {
   <div class="scoreboard">
     for side in Side.all {
-      <section class="country {side.name}" class.active={active == side} aria-label={side.country}>
+      <section
+        class="country {side.name}"
+        class.active={status.side() == side}
+        aria-label={side.country}
+      >
         <header>
           <Emblem side={side}/>
           <div>
@@ -23,7 +27,7 @@ pub view Scoreboard(seats: Seats, position: Position, active: Side?) {
           <strong>"{coins}"</strong>
           if coins == 1 { " coin" } else { " coins" }
         </p>
-        if not position.is_over() {
+        if not status.is_over() {
           <p class="income">"+{position.harvest().of(side)} a round"</p>
         }
       </section>

@@ -30,5 +30,7 @@ pub fn Seats.headline(self, status: Status) -> Text {
     :to_move(side) => "{@whose(side)} move"
     :won(side) => "{@who(side)} won"
     :drawn => "A draw"
+    :resigned(side) => "{@who(side)} resigned"
+    :called_off => "Called off"
   }
 }

@@ -35,7 +35,7 @@ pub view GameTable(seats: Seats, moves: List<Move>, status: Status, on.move: Cho
   }
 
   <div class="game" on.keydown.escape={@choice = none}>
-    <Scoreboard seats={seats} position={@now} active={status.side()}/>
+    <Scoreboard seats={seats} position={@now} status={status}/>
     <div class="board">
       <MapPicture
         position={@preview else @now}

@@ -1,0 +1,68 @@
+import calls { ExportCall }
+import tasks
+import server/scenarios
+import ../share/grid { Side }
+import ../share/position { whole_game }
+import ./account { joined, signed_in }
+import ./games { make_moves, moving }
+import ./main { play }
+import ./pairing { new_game, paired }
+
+with scenarios
+
+fn calling_off(id: Str, turn: Int) -> ExportCall<()> { Server.endings.call_off(id, Seen.of(turn)) }
+
+test "a player can resign on either turn, and the game is then over" {
+  play(() => {
+    (ann, bo, id) = new_game()
+    expect signed_in("admin").send(Server.endings.resign(id)) fails e and e.kind is :forbidden
+    bo.send(Server.endings.resign(id))
+    expect ann.send(Server.games.one(id)).status == :resigned(:east)
+    expect ann.send(moving(id, 0, "A1")) fails e and e.message == "This game is over."
+    expect ann.send(Server.endings.resign(id)) fails e and e.message == "This game is already over."
+  })
+}
+
+test "a player can decline a game until they've moved in it" {
+  play(() => {
+    (ann, bo, id) = new_game()
+    ann.send(moving(id, 0, "A1"))
+    expect ann.send(calling_off(id, 1)) fails e and e.message.contains("finish it or resign")
+    bo.send(calling_off(id, 1))
+    expect ann.send(Server.games.one(id)).status == :called_off
+
+    second = paired("Ann", "Bo")
+    make_moves(ann, bo, second, "A1 D1")
+    expect bo.send(calling_off(second, 2)) fails e and e.kind is :forbidden
+  })
+}
+
+test "a host can call off a stalled game, but not their own, a lively one or a finished one" {
+  play(() => {
+    ((ann, bo, id), host) = (new_game(), signed_in("admin"))
+    make_moves(ann, bo, id, "A1 D1")
+    expect joined("Cy").send(calling_off(id, 2)) fails e and e.kind is :forbidden
+    expect host.send(calling_off(id, 1)) fails e and e.message.contains("Someone has just moved")
+    host.send(calling_off(id, 2))
+
+    (own, finished) = (paired("admin", "Bo"), paired("Ann", "Bo"))
+    make_moves(host, bo, own, "A1")
+    expect host.send(calling_off(own, 1)) fails e and e.kind is :forbidden
+    make_moves(ann, bo, finished, whole_game)
+    expect host.send(calling_off(finished, 24)) fails e and e.message.contains("already over")
+  })
+}
+
+test "if both players resign at once, just one of them loses" {
+  play(() => {
+    (ann, bo, id) = new_game()
+    players = [copy ann, bo]
+    replies = simulate(only: [], () => {
+      tasks.map_index(2, i => players[i].post_call(Server.endings.resign(id)))
+    })
+
+    expect replies.count(reply => reply.status() == 200) == 1
+    loser = if replies[0].status() == 200 { Side.west } else { Side.east }
+    expect ann.send(Server.games.one(id)).status == :resigned(loser)
+  })
+}
