@@ -39,3 +39,5 @@ The brief is silent on these, so each has an answer for now.
 - A move that's sent from a screen that is out of date is refused.
 - A player can decline a game until they've made their first move in it. That calls it off, and it counts for nobody.
 - A player can resign at any time, and their opponent then wins, whoever is richer.
+- A rematch swaps the banks. Each game can have one, and a game that was called off has none.
+- Only people who have accepted their invitation and aren't disabled can start a game.

@@ -52,3 +52,7 @@ pub fn others_games(db: State, user: User, most: Int) -> List<(Text, Game)> {
 pub fn games_in_play(db: State, _host: Staff) -> List<(Text, Game)> {
   db.games.all_by(it => it.pair_in_play).to_list()
 }
+
+pub fn rematch_id(db: State, id: Str) -> Text? {
+  db.games.find(it => it.rematch_of, id).map(((found, _)) => found)
+}

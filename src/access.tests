@@ -8,6 +8,7 @@ import ./main { play }
 import ./pairing { paired }
 import ./people { invited }
 import ./endings
+import ./rematches
 
 // This fails if a user can see or change what's another's, or use what's only for staff. It finds
 // each export by itself. What the app is meant to share is listed here.
@@ -19,6 +20,7 @@ test "each route keeps users apart" with scenarios {
     :shared("/_calls/games/one"),
     :shared("/_calls/games/may_call_off"),
     :shared("/_calls/lobby/list"),
+    :shared("/_calls/rematches/of"),
   ])
 }
 
@@ -52,7 +54,9 @@ fn set_up_users(name: Str) -> Customer {
     (invited("clerk-{name}", :host), invited("left-{name}", :host))
   rival = joined("rival-{name}")
   user.send(Server.endings.call_off(paired(name, "rival-{name}"), Seen.of(0)))
-  id = paired(name, "rival-{name}")
+  resigned = paired("rival-{name}", name)
+  user.send(Server.endings.resign(resigned))
+  id = user.send(Server.rematches.start(resigned))
   make_moves(user, rival, id, "A1 D1")
   Customer {
     people: [user, rival],

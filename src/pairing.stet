@@ -36,12 +36,15 @@ export mutation pair(
   east_id: Text,
 ) -> Text {
   if west_id == east_id { fail calls.invalid("Choose two different people.") }
-  check_can_play(db, tx, west_id)
-  check_can_play(db, tx, east_id)
+  begin(edit db, edit tx, Game { west_id, east_id, moved_at: tx.now })
+}
 
-  game = Game { west_id, east_id, moved_at: tx.now }
+// Saves a new game, and returns its id.
+pub fn begin(edit db: State, edit tx: Tx, game: Game) -> Text {
+  check_can_play(db, tx, game.west_id)
+  check_can_play(db, tx, game.east_id)
   if db.games.find(it => it.pair_in_play, game.pair()) is not none {
-    (west, east) = (account.name_of(db, west_id), account.name_of(db, east_id))
+    (west, east) = (account.name_of(db, game.west_id), account.name_of(db, game.east_id))
     fail calls.invalid("{west} and {east} already have a game going.")
   }
 

@@ -12,6 +12,7 @@ pub data Game {
   east_id: Text,
   moves: List<Move> = [],
   ending: Ending? = none,
+  rematch_of: Text? = none,
   moved_at: Moment,
 } where west_id != east_id
 
@@ -33,6 +34,8 @@ pub fn Game.pair(self) -> (Text, Text) {
 }
 
 pub fn Game.is_over(self) -> Bool { @ending is not none or @moves.size >= turn_count }
+
+pub fn Game.has_result(self) -> Bool { @is_over() and @ending != some(:called_off) }
 
 pub fn Game.has_moved(self, side: Side) -> Bool {
   @moves.size > (if side is :west { 0 } else { 1 })

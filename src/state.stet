@@ -16,6 +16,7 @@ pub data GameIndexes {
   player: store.Index<Text>,
   moved_at: store.Index<Moment>,
   pair_in_play: store.Index<(Text, Text)>,
+  rematch_of: store.Index<Text>,
 }
 
 pub GameIndexes is store.Indexes<Text, Game> {
@@ -24,8 +25,10 @@ pub GameIndexes is store.Indexes<Text, Game> {
     @player.add(game.east_id)
     @moved_at.add(game.moved_at)
 
-    // The store refuses a second row with this key, so two people have one game going at most.
+    // The store refuses a second row with either key. So two people have one game going at most,
+    // and a game has one rematch.
     if not game.is_over() { @pair_in_play.add_unique(game.pair()) }
+    if game.rematch_of is some(id) { @rematch_of.add_unique(id) }
   }
 }
 
@@ -66,9 +69,11 @@ pub State is saved_state.Stored {
     )
 
     is_host = tx.role >= Role.host.rank()
-    hosts_pair =
-      games.all_changes(before.games, (_, old_game, _) => old_game is not none or is_host)
-    kept_hosts_pair = tx.keeps_rule("only a host pairs people", hosts_pair)
+    hosts_pair = games.all_changes(before.games, (_, was, now) => {
+      was is not none or is_host or before.is_rematch_by(now, tx.user_id)
+    })
+
+    kept_hosts_pair = tx.keeps_rule("only a host pairs people, but for a rematch", hosts_pair)
     proved require kept_hosts_pair
 
     games_stay = games.all_changes(before.games, (_, was, now) => keeps_record(was, now))
@@ -95,4 +100,14 @@ pub State is saved_state.Stored {
     )
     checks.guard_rule("every game can be replayed", are_legal)
   }
+}
+
+// Whether a new game has the players of one that this user has finished, on the other banks.
+fn State.is_rematch_by(self, new_game: Game?, user_id: Str) -> Bool {
+  game = new_game else return false
+  last = @games.get(game.rematch_of else return false) else return false
+  last.has_result()
+    and (last.west_id == user_id or last.east_id == user_id)
+    and game.west_id == last.east_id
+    and game.east_id == last.west_id
 }

@@ -27,9 +27,18 @@ test "only a host can set someone else's name" {
   expect is_allowed("bo", host, current => current.names.put("ann", "Ann"))
 }
 
-test "only a host pairs people" {
+test "only a host pairs people, but for a rematch" {
   expect is_allowed("hal", host, current => current.games.put("2", game_of("ann", "cy")))
   expect not is_allowed("ann", current => current.games.put("2", game_of("ann", "cy")))
+
+  expect may_add_rematch(each("ann", "di"), "over", game_of("di", "ann"))
+  expect not may_add_rematch("bo", "over", game_of("di", "ann"))
+  expect not may_add_rematch("ann", "over", each(game_of("ann", "di"), game_of("cy", "ann")))
+  expect not may_add_rematch("ann", "none", game_of("di", "ann"))
+}
+
+fn may_add_rematch(user_id: Str, rematch_of: Text, game: Game) -> Bool {
+  is_allowed(user_id, current => current.games.put("2", Game { ..game, rematch_of }))
 }
 
 test "a game keeps its players, and its result" {

@@ -1,52 +1,71 @@
 // The buttons at the top of a game, for whatever this person may do besides moving.
 import calls
 import icons { Icon }
+import router
 import widgets/dialog
 import ../../src/endings
 import ../../src/games { ShownGame }
+import ../../src/rematches
 
-pub view GameActions(game: ShownGame, may_call_off: Bool) {
-  live decision = calls.deciding_on(game.moves.size)
-  live verb = if game.my_side is none { "Call off" } else { "Decline" }
+pub view GameActions(game: ShownGame, may_call_off: Bool, rematch_id: Text?) {
+  live is_playing = game.my_side is not none
 
   <div class="row">
-    if game.my_side is none { <span class="badge">"You're watching"</span> }
+    if not @is_playing { <span class="badge">"You're watching"</span> }
     if may_call_off {
-      <button
-        class="ghost"
-        on.click={
-          detail = "It won't count as a win or a loss for anyone."
-          if await dialog.confirm(
-            "{@verb} this game?",
-            detail: detail,
-            accept: "{@verb} the game",
-            is_destructive: true,
-          ) {
-            await Server.endings.call_off(game.id, @decision.seen)
-          }
-        }
-      >
-        <Icon name={icons.x}/>
-        {@verb}
-      </button>
-    } else if game.my_side is not none and not game.status.is_over() {
-      <button
-        class="ghost"
-        on.click={
-          detail = "Your opponent will win, whoever is richer."
-          if await dialog.confirm(
-            "Resign this game?",
-            detail: detail,
-            accept: "Resign the game",
-            is_destructive: true,
-          ) {
-            await Server.endings.resign(game.id)
-          }
-        }
-      >
-        <Icon name={icons.flag}/>
-        "Resign"
-      </button>
+      <CallOff game={game} verb={if @is_playing { "Decline" } else { "Call off" }}/>
+    } else if rematch_id is some(id) {
+      <a class="button" href="/games/{id}">"Go to the rematch"</a>
+    } else if @is_playing and not game.status.is_over() {
+      <Resign id={game.id}/>
+    } else if @is_playing and game.status != :called_off {
+      <Rematch id={game.id}/>
     }
   </div>
+}
+
+view CallOff(game: ShownGame, verb: Str) {
+  live decision = calls.deciding_on(game.moves.size)
+
+  <button
+    class="ghost"
+    on.click={
+      if await is_sure(verb, "It won't count as a win or a loss for anyone.") {
+        await Server.endings.call_off(game.id, @decision.seen)
+      }
+    }
+  >
+    <Icon name={icons.x}/>
+    {verb}
+  </button>
+}
+
+view Resign(id: Text) {
+  <button
+    class="ghost"
+    on.click={
+      if await is_sure("Resign", "Your opponent will win, whoever is richer.") {
+        await Server.endings.resign(id)
+      }
+    }
+  >
+    <Icon name={icons.flag}/>
+    "Resign"
+  </button>
+}
+
+fn is_sure(verb: Str, detail: Str) -> Bool {
+  await dialog.confirm(
+    "{verb} this game?",
+    detail: detail,
+    accept: "{verb} the game",
+    is_destructive: true,
+  )
+}
+
+view Rematch(id: Text) {
+  <button class="primary" on.click={router.push("/games/{await Server.rematches.start(id)}")}>
+    <Icon name={icons.repeat}/>
+    "Rematch"
+  </button>
 }

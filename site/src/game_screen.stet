@@ -4,16 +4,18 @@ import ./layout { Shell }
 import ./seats { Seats }
 import ./table { GameTable }
 import ../../src/games
+import ../../src/rematches
 
 view GameScreen(id: Text) at "/games/{id}" in Shell {
   live game = await Server.games.one(id)
   live may_call_off = await Server.games.may_call_off(id)
+  live rematch_id = await Server.rematches.of(id)
   live seats = Seats.of(@game)
 
   <title>"{@seats.headline(@game.status)} · {@game.west} and {@game.east}"</title>
   <header>
     <h1>"{@game.west} and {@game.east}"</h1>
-    <GameActions game={@game} may_call_off={@may_call_off}/>
+    <GameActions game={@game} may_call_off={@may_call_off} rematch_id={@rematch_id}/>
   </header>
   <GameTable
     seats={@seats}

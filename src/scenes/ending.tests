@@ -1,6 +1,7 @@
 // Ending a game early, through the page.
 import test_tabs { css }
 import server/scenarios { becomes_true }
+import ../../share/position { whole_game }
 import ../account { joined, signed_in }
 import ../games { make_moves }
 import ../main { play }
@@ -30,7 +31,9 @@ test "a player declines a new game" {
     tab = bo.open_tab("/games/{id}")
     tab.click("Decline")
     tab.click("Decline the game")
-    expect tab.is_visible("Called off") and not tab.is_visible("Decline")
+    expect tab.is_visible("Called off")
+      and not tab.is_visible("Decline")
+      and not tab.is_visible("Rematch")
   })
 }
 
@@ -43,5 +46,21 @@ test "a host is offered Call off, and another spectator isn't" {
     host.click("Call off")
     host.click("Call off the game")
     expect becomes_true(5s, () => cy.is_visible("Called off"))
+  })
+}
+
+test "one player starts a rematch, and the other follows them to it" {
+  play(() => {
+    (ann, bo, id) = new_game()
+    (west, east) = (ann.open_tab("/games/{id}"), bo.open_tab("/games/{id}"))
+    expect not west.is_visible("Rematch")
+    make_moves(ann, bo, id, whole_game)
+    expect becomes_true(5s, () => east.is_visible("Rematch"))
+    expect not joined("Cy").open_tab("/games/{id}").is_visible("Rematch")
+    east.click("Rematch")
+    expect east.is_visible("Bo and Ann") and east.is_visible("Your move")
+    expect becomes_true(5s, () => west.is_visible("Go to the rematch"))
+    west.click("Go to the rematch")
+    expect west.address() == east.address() and west.texts(css(".coins")) == ["0 coins", "0 coins"]
   })
 }

@@ -1,0 +1,52 @@
+import calls { Seen }
+import tasks
+import server/scenarios
+import ./account { joined, signed_in }
+import ./main { play }
+import ./pairing { new_game, paired }
+import ./people { id_of }
+import ./endings
+import ./games
+
+with scenarios
+
+test "if both players ask for a rematch at once, they get one game, with the banks swapped" {
+  play(() => {
+    (ann, bo, id) = new_game()
+    ann.send(Server.endings.resign(id))
+    players = [copy ann, bo]
+    ids = simulate(
+      only: [],
+      () => tasks.map_index(2, i => players[i].send(Server.rematches.start(id))),
+    )
+    rematch = ann.send(Server.games.one(ids[0]))
+    expect ids[0] == ids[1] and (rematch.west, rematch.east) == ("Bo", "Ann")
+  })
+}
+
+test "there's no rematch of a game in play, of one that was called off, or of someone else's" {
+  play(() => {
+    (ann, bo, id) = new_game()
+    expect ann.send(Server.rematches.start(id)) fails e and e.message.contains("was finished")
+    ann.send(Server.endings.resign(id))
+    expect joined("Cy").send(Server.rematches.start(id)) fails e and e.kind is :forbidden
+
+    // Once Bo has declined, Ann can't keep sending him games.
+    declined = ann.send(Server.rematches.start(id))
+    bo.send(Server.endings.call_off(declined, Seen.of(0)))
+    expect ann.send(Server.rematches.start(id)) == declined
+    expect ann.send(Server.rematches.start(declined)) fails e and e.message.contains("was finished")
+  })
+}
+
+test "a rematch waits for the pair's other game, and needs an opponent who can sign in" {
+  play(() => {
+    ((ann, _, id), host) = (new_game(), signed_in("admin"))
+    ann.send(Server.endings.resign(id))
+    _ = paired("Ann", "Bo")
+    expect ann.send(Server.rematches.start(id)) fails e
+      and e.message.contains("already have a game")
+    host.send(Server.people.set_disabled(id_of(host, "Bo"), true))
+    expect ann.send(Server.rematches.start(id)) fails e and e.message.contains("has been disabled")
+  })
+}
