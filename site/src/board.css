@@ -21,6 +21,7 @@ button :global(svg) { width: 1.25rem; height: 1.25rem }
 .arrow { width: 66%; aspect-ratio: 1; margin-right: 18%; border: 0; border-radius: 50%; background: none; color: transparent; font-weight: 600 }
 .arrow:not(.allowed) :global(svg) { visibility: hidden }
 .arrow:nth-child(6n) { margin: 0 0 0 18% }
+.arrow:not(.allowed) { border: 1.5px dashed light-dark(#0003, #fff3) }
 .arrow:disabled { visibility: hidden }
 .arrow.allowed { background: var(--card); color: var(--primary-text); box-shadow: 0 1px 4px #0004 }
 .arrow:not(.allowed)[aria-pressed=true] { box-shadow: 0 0 0 3px var(--destructive) }

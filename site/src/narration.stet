@@ -11,7 +11,13 @@ pub fn command(move: Move) -> Text {
   }
 }
 
-pub fn report(seats: Seats, turn: Int, move: Move) -> Text {
+// Tells of the move that led from one position to the next.
+pub fn news(seats: Seats, before: Position, after: Position) -> Text {
+  move = after.last_move else panic("only the first position has no last move")
+  ([report(seats, before.turn, move)] + effects(seats, before, after)).join(" ")
+}
+
+fn report(seats: Seats, turn: Int, move: Move) -> Text {
   who = seats.who(mover(turn))
   match move {
     :build(square) => "{who} built a farm on {square.name()}."

@@ -1,5 +1,6 @@
 .game { display: grid; gap: 0.9rem; grid-template-columns: minmax(0, 1fr) }
 .board { position: relative }
+.more { display: grid; gap: 1rem; grid-template-columns: minmax(0, 1fr) }
 
 .turn { display: flex; flex-direction: column; gap: 0.5rem; padding: 0.9rem 1rem; outline: none }
 .turn.mine { border-color: var(--primary); box-shadow: 0 0 0 1px var(--primary) }

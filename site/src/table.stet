@@ -1,11 +1,12 @@
-// A game laid out to be played or watched: the map, with the scores beside it.
-import ../../share/position { Move, position_after }
+// A game laid out to be played or watched: the map, with the scores and the history beside it.
+import ../../share/position { Move }
 import ../../share/status { Status }
 import ./board { BoardButtons }
+import ./history { Chronicle, HarvestChart, positions_of }
 import ./map { MapPicture }
 import ./scoreboard { Scoreboard }
 import ./seats { Seats }
-import ./turn_panel { Proposal, TurnSummary }
+import ./turn_panel { LookingBack, Proposal, TurnSummary }
 
 // A move, and the turn that it was chosen for.
 pub data Choice { turn: Int, move: Move }
@@ -13,19 +14,18 @@ pub data Choice { turn: Int, move: Move }
 pub view GameTable(seats: Seats, moves: List<Move>, status: Status, on.move: Choice) {
   var choice: Choice? = none
 
-  live now = position_after(moves)
-  live previous = if moves.is_empty() {
-    none
-  } else {
-    some(position_after(moves[..moves.size - 1]))
-  }
+  // While someone is looking back, this is how many of the moves the map shows.
+  var viewed: Int? = none
 
-  live can_move = seats.is_my_move(status)
+  live positions = positions_of(moves)
+  live shown = @positions[min(@viewed else moves.size, moves.size)]
+  live previous = @positions.get(@shown.turn - 1)
+  live can_move = seats.is_my_move(status) and @viewed is none
 
   // A choice lapses when the game moves on, as it may from another device.
   live chosen = if @can_move and @choice?.turn == moves.size { @choice?.move } else { none }
-  live preview = if @chosen is some(move) and @now.foul(move) is none {
-    some(@now.after(move))
+  live preview = if @chosen is some(move) and @shown.foul(move) is none {
+    some(@shown.after(move))
   } else {
     none
   }
@@ -34,16 +34,20 @@ pub view GameTable(seats: Seats, moves: List<Move>, status: Status, on.move: Cho
     @choice = if @chosen == move { none } else { some(Choice { turn: moves.size, move }) }
   }
 
-  <div class="game" on.keydown.escape={@choice = none}>
-    <Scoreboard seats={seats} position={@now} status={status}/>
+  <div class="game" on.keydown.escape={(@choice, @viewed) = (none, none)}>
+    <Scoreboard
+      seats={seats}
+      position={@shown}
+      status={if @viewed is none { status } else { Status.of(@shown) }}
+    />
     <div class="board">
       <MapPicture
-        position={@preview else @now}
-        previous={if @preview is none { @previous } else { some(@now) }}
+        position={@preview else @shown}
+        previous={if @preview is none { @previous } else { some(@shown) }}
       />
       <BoardButtons
         seats={seats}
-        position={@now}
+        position={@shown}
         can_move={@can_move}
         chosen={@chosen}
         on.choose={choose(value)}
@@ -56,18 +60,36 @@ pub view GameTable(seats: Seats, moves: List<Move>, status: Status, on.move: Cho
       aria-live="polite"
       tabindex="-1"
     >
-      if @chosen is some(move) {
+      if @viewed is not none {
+        <LookingBack
+          seats={seats}
+          shown={@shown}
+          previous={@previous}
+          move_count={moves.size}
+          on.view={@viewed = value}
+        />
+      } else if @chosen is some(move) {
         <Proposal
           key={move}
           seats={seats}
-          now={@now}
+          now={@shown}
           move={move}
           on.confirm={await on.move(Choice { turn: moves.size, move })}
           on.cancel={@choice = none}
         />
       } else {
-        <TurnSummary seats={seats} status={status} now={@now} previous={@previous}/>
+        <TurnSummary
+          seats={seats}
+          status={status}
+          now={@shown}
+          previous={@previous}
+          on.replay={@viewed = 0}
+        />
       }
+    </div>
+    <div class="more">
+      <HarvestChart seats={seats} positions={@positions}/>
+      <Chronicle seats={seats} positions={@positions} viewed={@viewed} on.view={@viewed = value}/>
     </div>
   </div>
 }

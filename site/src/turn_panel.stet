@@ -1,25 +1,78 @@
-// What's beside the map: whose move it is, or what the move that they've chosen would do.
+// What's beside the map: how the game stands, what a chosen move would do, or an earlier move.
+import icons { Icon }
 import ../../share/grid { Side }
 import ../../share/position { Move, Position, round_count }
 import ../../share/status { Status }
 import ./narration
 import ./seats { Seats }
 
-pub view TurnSummary(seats: Seats, status: Status, now: Position, previous: Position?) {
+pub view TurnSummary(seats: Seats, status: Status, now: Position, previous: Position?, on.replay) {
   <header>
-    <h2>{seats.headline(status)}</h2>
+    <h2>
+      if status.winner() is not none { <Icon name={icons.trophy}/> } {seats.headline(status)}
+    </h2>
     <span class="round">"Round {now.round()} of {round_count}"</span>
   </header>
-  if now.last_move is some(move) and previous is some(before) {
-    <p class="news">
-      {([narration.report(seats, before.turn, move)] + narration.effects(seats, before, now)).join(
-        " "
-      )}
-    </p>
+  match status {
+    :to_move(_) => if previous is some(before) {
+      <p class="news">{narration.news(seats, before, now)}</p>
+    }
+    :won(side) => {
+      margin = now.coins.of(side) - now.coins.of(side.other())
+      <p>"{side.country} is richer by {margin.with_noun("coin", "coins")}."</p>
+    }
+    :drawn => <p>"The two countries are exactly as rich as each other."</p>
+    :resigned(side) => <p>"{seats.who(side.other())} won."</p>
+    :called_off => <p>"This game doesn't count for anyone."</p>
   }
   if seats.is_my_move(status) {
     <p class="muted">"Pick a square to build on, or an arrow to shift that row of the river."</p>
   }
+  if status.is_over() and now.turn > 0 {
+    <footer>
+      <button on.click={on.replay()}><Icon name={icons.play}/>"Replay the game"</button>
+    </footer>
+  }
+}
+
+// `on.view` is given how many moves to show, or none for the game as it is now.
+pub view LookingBack(
+  seats: Seats,
+  shown: Position,
+  previous: Position?,
+  move_count: Int,
+  on.view: Int?,
+) {
+  <header>
+    <h2>"Looking back"</h2>
+    <span class="round">"Move {shown.turn} of {move_count}"</span>
+  </header>
+  <p class="news">
+    if previous is some(before) {
+      {narration.news(seats, before, shown)}
+    } else {
+      "The river starts straight."
+    }
+  </p>
+  <footer>
+    <button
+      class="icon"
+      aria-label="Earlier move"
+      disabled={shown.turn == 0}
+      on.click={on.view(shown.turn - 1)}
+    >
+      <Icon name={icons.step_back}/>
+    </button>
+    <button
+      class="icon"
+      aria-label="Later move"
+      disabled={shown.turn == move_count}
+      on.click={on.view(shown.turn + 1)}
+    >
+      <Icon name={icons.step_forward}/>
+    </button>
+    <button autofocus on.click={on.view(none)}>"Back to now"</button>
+  </footer>
 }
 
 // Nothing is sent until the player has seen what their move does.
