@@ -41,3 +41,4 @@ The brief is silent on these, so each has an answer for now.
 - A player can resign at any time, and their opponent then wins, whoever is richer.
 - A rematch swaps the banks. Each game can have one, and a game that was called off has none.
 - Only people who have accepted their invitation and aren't disabled can start a game.
+- A note has up to 300 characters and can't be edited or removed. A game has room for 500, and they can still be sent once it's over.

@@ -2,9 +2,11 @@
 // test the user themselves.
 import calls
 import server/backend { Staff, User }
+import server/private_rows
+import ../share/grid { Side }
 import ./roles { Role }
 import ./saved_game { Game }
-import ./state { State }
+import ./state { Note, State }
 
 pub fn is_host(user: User) -> Bool { user.role >= Role.host.rank() }
 
@@ -20,6 +22,10 @@ pub fn own_game(db: State, user_id: Str, id: Str) -> Game {
   found = game(db, id)
   if found.side_of(user_id) is none { fail calls.forbidden("You aren't playing in this game.") }
   found
+}
+
+pub fn own_side(db: State, user_id: Str, id: Str) -> Side {
+  own_game(db, user_id, id).side_of(user_id) else panic("own_game has just found them")
 }
 
 // Returns why this user may not call off the game, or none if they may.
@@ -55,4 +61,18 @@ pub fn games_in_play(db: State, _host: Staff) -> List<(Text, Game)> {
 
 pub fn rematch_id(db: State, id: Str) -> Text? {
   db.games.find(it => it.rematch_of, id).map(((found, _)) => found)
+}
+
+// This is the only way for a query to look inside a note.
+pub fn notes(db: State, user_id: Str, game_id: Str) -> List<Note> {
+  claim before private_rows.read_as(owner) {
+    db.games.row(owner) is some(found) and (user_id == found.west_id or user_id == found.east_id)
+  }
+
+  _ = own_game(db, user_id, game_id)
+  reader = private_rows.read_as(game_id)
+  db.notes.all()
+    .under(game_id)
+    .values()
+    .filter_map(stored => stored.read(reader).map(note => copy note))
 }

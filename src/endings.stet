@@ -6,9 +6,8 @@ import ./saved_game { Ending, Game }
 import ./state { State }
 
 export mutation resign(edit db: State, edit tx: Tx, id: Text) {
-  game = access.own_game(db, tx.user_id, id)
-  side = game.side_of(tx.user_id) else panic("own_game has just found them")
-  end(edit db, id, game, :resigned(side), tx.now)
+  side = access.own_side(db, tx.user_id, id)
+  end(edit db, id, access.game(db, id), :resigned(side), tx.now)
 }
 
 // `turn` is how many moves had been made when the game seemed to have stalled.

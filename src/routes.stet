@@ -6,6 +6,7 @@ import ./account_mail
 import ./endings
 import ./games
 import ./lobby
+import ./notes
 import ./pairing
 import ./people
 import ./rematches
@@ -25,6 +26,7 @@ pub fn add(edit router: backend.Router) {
   endings.add_routes(edit router)
   games.add_routes(edit router)
   lobby.add_routes(edit router)
+  notes.add_routes(edit router)
   pairing.add_routes(edit router)
   people.add_routes(edit router)
   rematches.add_routes(edit router)

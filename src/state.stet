@@ -1,8 +1,10 @@
 // What the server saves, and the rules that it follows. Rows are held in memory, and each change is
 // synced to a log on disk before the reply is sent.
 import server/members
+import server/private_rows { Private }
 import server/saved_state
 import server/store
+import ../share/grid { Side }
 import ../share/position
 import ./game_changes { ends_fairly, keeps_record, moves_fairly }
 import ./saved_game { Game }
@@ -11,6 +13,11 @@ import ./roles { Role }
 // A form shows the message that follows each `where`.
 pub type UserName = Text
   where not it.is_blank() and it.char_count() <= 100, "Enter a name of up to 100 characters."
+
+pub type NoteText = Text
+  where not it.is_blank() and it.char_count() <= 300, "Write a note of up to 300 characters."
+
+pub data Note { author: Side, text: NoteText, sent_at: Moment }
 
 pub data GameIndexes {
   player: store.Index<Text>,
@@ -36,6 +43,9 @@ pub type State {
   // By user id. Show these to others, and not email addresses.
   pub names: store.Table<Text, UserName> = store.Table(),
   pub games: store.Table<Text, Game, store.InMemory, GameIndexes> = store.Table(),  // by id
+
+  // By game id, and then in order. A note's owner is its game.
+  pub notes: store.Table<(Text, Int), Private<Note>> = store.Table(),
 }
 
 pub State is store.Tables
@@ -60,7 +70,7 @@ pub State is saved_state.Stored {
   // This runs after every change, whichever mutation, job or sign-up made it. If a rule is broken,
   // nothing is saved. state.tests breaks each one on purpose.
   fn rules(before: State, after: State, edit tx: saved_state.Tx) {
-    State { names, games } = after
+    State { names, games, notes } = after
 
     only_own_name = names.all_changes(before.names, (member_id, _, _) => member_id == tx.user_id)
     tx.guard_rule(
@@ -89,6 +99,17 @@ pub State is saved_state.Stored {
       games.all_changes(before.games, (_, was, now) => ends_fairly(was, now, tx.user_id, is_host))
     kept_fair_ends = tx.keeps_rule("nobody escapes a game, or resigns for another", fair_ends)
     proved require kept_fair_ends
+
+    own_notes = notes.all_changes(before.notes, ((game_id, _), was, now) => {
+      note = now?.read(private_rows.read_as(game_id)) else return false
+      was is none and games.get(game_id)?.side_of(tx.user_id) == note.author
+    })
+
+    kept_own_notes = tx.keeps_rule(
+      "only a game's players write notes, as themselves, and none is changed",
+      own_notes,
+    )
+    proved require kept_own_notes
   }
 
   // This also runs when a new release starts, so one whose rules would spoil old games can't.

@@ -9,12 +9,17 @@ fn game_of(west_id: Str, east_id: Str, script: Str = "") -> Game {
   Game { west_id, east_id, moves: moves_of(script), moved_at: Moment.epoch() }
 }
 
+fn note_in(game_id: Str, author: Side, text: NoteText = "Hello") -> Private<Note> {
+  Private(game_id, Note { author, text, sent_at: Moment.epoch() })
+}
+
 // Returns whether the rules let `user_id` make this edit, in a State where Ann is playing Bo, and
 // has finished a game with Di.
 fn is_allowed(user_id: Str, role: Int = 0, make_edit: fn(edit State)) -> Bool {
   var before = State {}
   before.games.insert("1", game_of("ann", "bo", "A1 3<"))
   before.games.insert("over", game_of("ann", "di", whole_game))
+  before.notes.insert(("1", 0), note_in("1", :west))
   var after = copy before, tx = saved_state.fake_tx(user_id, Moment.epoch(), role)
   make_edit(edit after)
   saved_state.run_rules(before, after, edit tx)
@@ -74,4 +79,19 @@ test "nobody escapes a game, or resigns for another" {
 
   forfeited = Game { ..game_of("hal", "cy"), ending: :resigned(:east) }
   expect not is_allowed("hal", host, current => current.games.put("2", forfeited))
+}
+
+test "only a game's players write notes, as themselves, and none is changed" {
+  expect is_allowed("bo", current => current.notes.put(("1", 1), note_in("1", :east)))
+  expect not is_allowed(
+    each("ann", "hal"),
+    host,
+    current => current.notes.put(("1", 1), note_in("1", :east)),
+  )
+  expect not is_allowed("bo", current => current.notes.put(("1", 1), note_in("over", :east)))
+  expect not is_allowed(
+    "ann",
+    current => current.notes.put(("1", 0), note_in("1", :west, text: "Bye")),
+  )
+  expect not is_allowed("ann", current => current.notes.remove(("1", 0)))
 }

@@ -1,6 +1,7 @@
 // One game, for its players and for anyone who is watching.
 import ./game_actions { GameActions }
 import ./layout { Shell }
+import ./notes_panel { NotesPanel }
 import ./seats { Seats }
 import ./table { GameTable }
 import ../../src/games
@@ -22,5 +23,7 @@ view GameScreen(id: Text) at "/games/{id}" in Shell {
     moves={@game.moves}
     status={@game.status}
     on.move={await Server.games.make_move(id, value.turn, value.move)}
-  />
+  >
+    if @game.my_side is not none { <NotesPanel game_id={id} seats={@seats}/> }
+  </GameTable>
 }

@@ -11,7 +11,14 @@ import ./turn_panel { LookingBack, Proposal, TurnSummary }
 // A move, and the turn that it was chosen for.
 pub data Choice { turn: Int, move: Move }
 
-pub view GameTable(seats: Seats, moves: List<Move>, status: Status, on.move: Choice) {
+// `children` go above the list of moves.
+pub view GameTable(
+  seats: Seats,
+  moves: List<Move>,
+  status: Status,
+  on.move: Choice,
+  children: view(),
+) {
   var choice: Choice? = none
 
   // While someone is looking back, this is how many of the moves the map shows.
@@ -89,6 +96,7 @@ pub view GameTable(seats: Seats, moves: List<Move>, status: Status, on.move: Cho
     </div>
     <div class="more">
       <HarvestChart seats={seats} positions={@positions}/>
+      children()
       <Chronicle seats={seats} positions={@positions} viewed={@viewed} on.view={@viewed = value}/>
     </div>
   </div>

@@ -1,0 +1,43 @@
+// The notes between a game's two players.
+import icons { Icon }
+import widgets/relative_time { RelativeTime }
+import ../../src/notes
+import ./seats { Seats }
+
+pub view NotesPanel(game_id: Text, seats: Seats) {
+  live passed = Server.notes.list(game_id)
+
+  <section aria-labelledby="notes">
+    <h2 id="notes">"Notes across the river " <small>"Only the two of you see these."</small></h2>
+    <div class="thread" role="log" aria-labelledby="notes">
+      <div class="notes">
+        for note in (@passed else []) {
+          <div class="note {note.author.name}" class.mine={seats.mine == note.author}>
+            <p>{note.text}</p>
+            <small>
+              "{seats.who(note.author)}, " <RelativeTime at={note.sent_at} is_past={true}/>
+            </small>
+          </div>
+        }
+      </div>
+    </div>
+    <form
+      class="row"
+      on.submit={
+        await Server.notes.send(game_id, form)
+        form.reset()
+      }
+    >
+      <div>
+        <input
+          name="text"
+          aria-label="Your note"
+          placeholder="Offer a treaty, or gloat"
+          autocomplete="off"
+          required
+        />
+      </div>
+      <button class="icon" aria-label="Send the note"><Icon name={icons.send}/></button>
+    </form>
+  </section>
+}

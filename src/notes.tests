@@ -1,0 +1,62 @@
+import test_tabs { css }
+import server/scenarios { anonymous, becomes_true }
+import server/two_worlds
+import ./account { joined, signed_in }
+import ./main { play }
+import ./pairing { new_game, paired }
+
+with scenarios
+
+test "two players pass notes, which stay with their own game" with test_tabs {
+  play(() => {
+    ((ann, bo, id), cy) = (new_game(), joined("Cy"))
+    cy.send(Server.notes.send(paired("Ann", "Cy"), "A note in another game"))
+    (west, east) = (ann.open_tab("/games/{id}"), bo.open_tab("/games/{id}"))
+    west.type("Your note", "Leave row 3 alone?")
+    west.click("Send the note")
+    expect west.value("Your note") == ""
+    east.type("Your note", "Never.")
+    east.click("Send the note")
+    expect becomes_true(5s, () => west.texts(css(".note p")) == ["Leave row 3 alone?", "Never."])
+    expect west.texts(css(".note.mine p")) == ["Leave row 3 alone?"]
+    expect east.texts(css(".note.west p")) == ["Leave row 3 alone?"]
+
+    west.type("Your note", each(" ".repeat(3), "x".repeat(301)))
+    west.click("Send the note")
+    expect west.is_visible("Write a note of up to 300 characters.")
+  })
+}
+
+test "a spectator can't read or write notes, even if they're an admin" with test_tabs {
+  play(() => {
+    (ann, _, id) = new_game()
+    ann.send(Server.notes.send(id, "Just between us"))
+    for other in [joined("Cy"), signed_in("admin")] {
+      expect other.send(Server.notes.list(id)) fails e and e.kind is :forbidden
+      expect other.send(Server.notes.send(id, "Hello")) fails e and e.kind is :forbidden
+      expect not other.open_tab("/games/{id}").is_visible("Your note")
+    }
+  })
+}
+
+test "nobody else can tell that a note was sent" {
+  set_time_limit(5m)
+  two_worlds.run(play, worlds => {
+    (ann, _, id) = new_game()
+    outsiders = [joined("Cy"), signed_in("admin"), anonymous()]
+    _ = worlds.secretly(
+      owner: ann,
+      outsiders: outsiders,
+      () => ann.post_call(Server.notes.send(id, "Truce?")),
+    )
+  })
+}
+
+test "a game's notes are limited" {
+  set_time_limit(2m)
+  play(() => {
+    (ann, bo, id) = new_game()
+    for _ in 0..most_notes { ann.send(Server.notes.send(id, "Hurry up")) }
+    expect bo.send(Server.notes.send(id, "No")) fails e and e.message.contains("no room")
+  })
+}
