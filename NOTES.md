@@ -42,3 +42,4 @@ The brief is silent on these, so each has an answer for now.
 - A rematch swaps the banks. Each game can have one, and a game that was called off has none.
 - Only people who have accepted their invitation and aren't disabled can start a game.
 - A note has up to 300 characters and can't be edited or removed. A game has room for 500, and they can still be sent once it's over.
+- A request for a game lasts until a host pairs that person, or they take it back. A host can also pair people who haven't asked.

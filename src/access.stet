@@ -63,6 +63,10 @@ pub fn rematch_id(db: State, id: Str) -> Text? {
   db.games.find(it => it.rematch_of, id).map(((found, _)) => found)
 }
 
+pub fn has_asked(db: State, user: User) -> Bool { db.requests.has(user.id) }
+
+pub fn asked_at(db: State, _host: Staff, user_id: Str) -> Moment? { db.requests.get(user_id) }
+
 // This is the only way for a query to look inside a note.
 pub fn notes(db: State, user_id: Str, game_id: Str) -> List<Note> {
   claim before private_rows.read_as(owner) {

@@ -8,15 +8,17 @@ import ./games { ShownGame }
 import ./saved_game { Game }
 import ./state { database, State }
 
-// The address tells apart two people who have the same name.
-pub data Candidate { key id: Text, name: Text, email: Text }
+// The address tells apart two people who have the same name. `asked_at` is for one who is waiting
+// for a game.
+pub data Candidate { key id: Text, name: Text, email: Text, asked_at: Moment? }
 
-export query candidates(_host: Staff) -> List<Candidate> {
+export query candidates(host: Staff) -> List<Candidate> {
   active = database.members().list().items.filter(member => not (member.invited or member.disabled))
   found = active.map(member => Candidate {
     id: member.id,
     name: account.name_of(database.state(), member.id),
     email: member.name,
+    asked_at: access.asked_at(database.state(), host, member.id),
   })
 
   found.sorted_by(person => unicode.lower(person.name))
@@ -36,6 +38,8 @@ export mutation pair(
   east_id: Text,
 ) -> Text {
   if west_id == east_id { fail calls.invalid("Choose two different people.") }
+  db.requests.remove(west_id)
+  db.requests.remove(east_id)
   begin(edit db, edit tx, Game { west_id, east_id, moved_at: tx.now })
 }
 

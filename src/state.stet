@@ -44,6 +44,9 @@ pub type State {
   pub names: store.Table<Text, UserName> = store.Table(),
   pub games: store.Table<Text, Game, store.InMemory, GameIndexes> = store.Table(),  // by id
 
+  // When each person who is waiting for a game asked for it, by user id.
+  pub requests: store.Table<Text, Moment> = store.Table(),
+
   // By game id, and then in order. A note's owner is its game.
   pub notes: store.Table<(Text, Int), Private<Note>> = store.Table(),
 }
@@ -70,7 +73,7 @@ pub State is saved_state.Stored {
   // This runs after every change, whichever mutation, job or sign-up made it. If a rule is broken,
   // nothing is saved. state.tests breaks each one on purpose.
   fn rules(before: State, after: State, edit tx: saved_state.Tx) {
-    State { names, games, notes } = after
+    State { names, games, requests, notes } = after
 
     only_own_name = names.all_changes(before.names, (member_id, _, _) => member_id == tx.user_id)
     tx.guard_rule(
@@ -99,6 +102,13 @@ pub State is saved_state.Stored {
       games.all_changes(before.games, (_, was, now) => ends_fairly(was, now, tx.user_id, is_host))
     kept_fair_ends = tx.keeps_rule("nobody escapes a game, or resigns for another", fair_ends)
     proved require kept_fair_ends
+
+    own_requests = requests.all_changes(before.requests, (id, _, now) => {
+      id == tx.user_id or (is_host and now is none)
+    })
+
+    kept_own_requests = tx.keeps_rule("people only ask for a game for themselves", own_requests)
+    proved require kept_own_requests
 
     own_notes = notes.all_changes(before.notes, ((game_id, _), was, now) => {
       note = now?.read(private_rows.read_as(game_id)) else return false

@@ -20,6 +20,7 @@ fn is_allowed(user_id: Str, role: Int = 0, make_edit: fn(edit State)) -> Bool {
   before.games.insert("1", game_of("ann", "bo", "A1 3<"))
   before.games.insert("over", game_of("ann", "di", whole_game))
   before.notes.insert(("1", 0), note_in("1", :west))
+  before.requests.insert("cy", Moment.epoch())
   var after = copy before, tx = saved_state.fake_tx(user_id, Moment.epoch(), role)
   make_edit(edit after)
   saved_state.run_rules(before, after, edit tx)
@@ -94,4 +95,11 @@ test "only a game's players write notes, as themselves, and none is changed" {
     current => current.notes.put(("1", 0), note_in("1", :west, text: "Bye")),
   )
   expect not is_allowed("ann", current => current.notes.remove(("1", 0)))
+}
+
+test "people only ask for a game for themselves" {
+  expect is_allowed("bo", current => current.requests.put("bo", Moment.epoch()))
+  expect not is_allowed("hal", host, current => current.requests.put("bo", Moment.epoch()))
+  expect not is_allowed("bo", current => current.requests.remove("cy"))
+  expect is_allowed("hal", host, current => current.requests.remove("cy"))
 }

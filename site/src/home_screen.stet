@@ -1,5 +1,7 @@
 // The first screen that a player sees: their own games, and then other people's.
 import ../../src/lobby
+import ../../src/requests
+import ./ask_button { AskButton }
 import ./game_card { GameCards }
 import ./layout { Shell }
 import ./seats { Seats }
@@ -8,10 +10,14 @@ const page_size = 6
 
 view HomeScreen(finished: Size = page_size) at "/" in Shell {
   live listed = await Server.lobby.list(finished)
+  live has_asked = await Server.requests.has_asked()
   live waiting_count = @listed.going.count(game => Seats.of(game).is_my_move(game.status))
 
   if @waiting_count > 0 { <title>"({@waiting_count}) Your move"</title> }
-  <h1>"Your games"</h1>
+  <header>
+    <h1>"Your games"</h1>
+    <AskButton has_asked={@has_asked}/>
+  </header>
   if @listed.going.is_empty() {
     <p class="empty">"When a host pairs you with a friend, your game will be here."</p>
   } else {

@@ -1,5 +1,7 @@
 // Where a host pairs people. For anyone else the query is refused, and they get the error page.
+import avatar { Avatar }
 import icons { Icon }
+import widgets/relative_time { RelativeTime }
 import widgets/toasts
 import ../../share/grid { Side }
 import ../../src/pairing { Candidate }
@@ -12,6 +14,15 @@ view HostScreen() at "/host" in Shell {
   live in_play = await Server.pairing.in_play()
   var west_id = ""
   var east_id = ""
+
+  live waiting = @candidates
+    .filter(it => it.asked_at is not none)
+    .sorted_by(it => it.asked_at else Moment.epoch())
+
+  // Puts someone on the first bank that's free, or else on the second.
+  fn seat(id: Text) {
+    if @west_id.is_empty() { @west_id = id } else { @east_id = id }
+  }
 
   <title>"Pair players"</title>
   <header>
@@ -45,6 +56,18 @@ view HostScreen() at "/host" in Shell {
     <footer><button class="primary">"Start the game"</button></footer>
   </form>
 
+  if not @waiting.is_empty() {
+    <section>
+      <h2>"Waiting for a game"</h2>
+      <ul class="list">
+        for person in @waiting {
+          is_seated = person.id == @west_id or person.id == @east_id
+          <WaitingRow person={person} is_seated={is_seated} on.seat={seat(person.id)}/>
+        }
+      </ul>
+    </section>
+  }
+
   <section>
     <h2>"Games in play"</h2>
     if @in_play.is_empty() {
@@ -54,6 +77,21 @@ view HostScreen() at "/host" in Shell {
       <GameCards listed={@in_play}/>
     }
   </section>
+}
+
+view WaitingRow(person: Candidate, is_seated: Bool, on.seat) {
+  <li>
+    <Avatar name={person.name}/>
+    <div>
+      <span class="name">{person.name}</span>
+      if person.asked_at is some(asked_at) {
+        <small>"Asked " <RelativeTime at={asked_at} is_past={true}/></small>
+      }
+    </div>
+    <button aria-label="Choose {person.name}" disabled={is_seated} on.click={on.seat()}>
+      if is_seated { "Chosen" } else { "Choose" }
+    </button>
+  </li>
 }
 
 view Bank(side: Side, candidates: List<Candidate>, edit chosen_id: Text) {

@@ -63,3 +63,25 @@ test "a player isn't offered the host's screen, and can't open it" {
     expect not tab.is_visible("Start the game") and tab.is_visible("Go to your games")
   })
 }
+
+test "those who ask for a game are listed for the host in order, until they're paired" {
+  play(() => {
+    tabs = ["Cy", "Ann", "Bo"].map(name => joined(name).open_tab("/"))
+    for tab in tabs {
+      tab.click("Ask for a game")
+      wait(1m)
+    }
+
+    host = signed_in("admin").open_tab("/host")
+    expect host.texts(css(".list .name")) == ["Cy", "Ann", "Bo"]
+    host.click("Choose Cy")
+    host.click("Choose Bo")
+    host.click("Start the game")
+    expect host.texts(css(".score")) == ["Cy 0", "Bo 0"]
+      and host.texts(css(".list .name")) == ["Ann"]
+    expect becomes_true(5s, () => tabs[0].is_visible("Ask for a game"))
+
+    tabs[1].click("Never mind")
+    expect becomes_true(5s, () => not host.is_visible("Waiting for a game"))
+  })
+}

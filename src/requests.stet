@@ -1,0 +1,14 @@
+// A player can ask for a game, so that the hosts know who is waiting to be paired.
+import server/backend { Tx, User }
+import ./access
+import ./state { State }
+
+export query has_asked(user: User, db: State) -> Bool { access.has_asked(db, user) }
+
+export mutation set_asking(edit db: State, edit tx: Tx, is_asking: Bool) {
+  if not is_asking {
+    db.requests.remove(tx.user_id)
+  } else if not db.requests.has(tx.user_id) {
+    db.requests.insert(tx.user_id, tx.now)
+  }
+}
