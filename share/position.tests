@@ -27,6 +27,10 @@ pub fn position_of(script: Str) -> Position { position_after(moves_of(script)) }
 //     12     C3 3<  C2 and C3 are both washed away        23        19
 pub const whole_game = "B1 C3 A1 1< 3> D1 1> D2 A2 D3 A3 D4 A4 D5 A5 C5 5> C1 B2 C2 2> 4> C3 3<"
 
+// Each fills their own bank, and is paid 3 + 6 + … + 30 = 165. In each of the last two rounds they
+// trade a farm at the top for one at the bottom, and back, so each is paid 30 twice more.
+pub const drawn_game = "A1 D1 A2 D2 A3 D3 A4 D4 A5 D5 B1 C1 B2 C2 B3 C3 B4 C4 B5 C5 1> 5< 1< 5>"
+
 fn foul_after(script: Str, word: Str) -> Foul? { position_of(script).foul(move_of(word)) }
 
 test "a farm goes on an empty, dry square of one's own side" {

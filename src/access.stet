@@ -59,6 +59,10 @@ pub fn games_in_play(db: State, _host: Staff) -> List<(Text, Game)> {
   db.games.all_by(it => it.pair_in_play).to_list()
 }
 
+pub fn games_with_results(db: State) -> List<Game> {
+  db.games.all().values().filter(found => found.has_result())
+}
+
 pub fn rematch_id(db: State, id: Str) -> Text? {
   db.games.find(it => it.rematch_of, id).map(((found, _)) => found)
 }

@@ -21,6 +21,7 @@ test "each route keeps users apart" with scenarios {
     :shared("/_calls/games/may_call_off"),
     :shared("/_calls/lobby/list"),
     :shared("/_calls/rematches/of"),
+    :shared("/_calls/standings/list"),
   ])
 }
 

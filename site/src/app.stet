@@ -9,6 +9,7 @@ import ./home_screen
 import ./host_screen
 import ./people_screen
 import ./reset_screens
+import ./standings_screen
 import ./sign_in { SignInForm }
 
 // The page's settings, which an ordinary app leaves as they are.

@@ -37,6 +37,9 @@ pub view Shell(children: view()) in Layout {
       <a class="brand" href="/"><Icon name={icons.waves}/>"The River Is the Border"</a>
       <nav>
         <a href="/" aria-current={current("")}><Icon name={icons.map}/>"Games"</a>
+        <a href="/standings" aria-current={current("standings")}>
+          <Icon name={icons.trophy}/>"Standings"
+        </a>
         if @me.is_host {
           <a href="/host" aria-current={current("host")}><Icon name={icons.handshake}/>"Pair"</a>
           <a href="/people" aria-current={current("people")}><Icon name={icons.users}/>"People"</a>

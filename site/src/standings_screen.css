@@ -1,0 +1,1 @@
+.player { display: inline-flex; gap: 0.6rem; align-items: center }

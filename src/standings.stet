@@ -1,0 +1,48 @@
+// How everyone has done, over all the games that have a result.
+import fields
+import server/backend { User }
+import ../share/grid { Side }
+import ./access
+import ./account
+import ./saved_game { Game }
+import ./state { State }
+
+// `best` is the most coins that they've had at the end of a game.
+pub data Standing {
+  id: Text,
+  name: Text,
+  is_me: Bool,
+  place: Int = 0,
+  points: Int = 0,
+  won: Int = 0,
+  drawn: Int = 0,
+  lost: Int = 0,
+  best: Int = 0,
+}
+
+pub Standing is fields.Fields
+
+// The leader comes first. People who have the same points share a place.
+export query list(user: User, db: State) -> List<Standing> {
+  var by_id = Map<Text, Standing>()
+  for game in access.games_with_results(db) {
+    for side in Side.all {
+      id = game.player(side)
+      fresh = Standing { id, name: account.name_of(db, id), is_me: id == user.id }
+      by_id.get_or_insert(id, fresh).add(game, side)
+    }
+  }
+
+  rows = by_id.values().sorted_by(row => (-row.points, -row.best))
+  rows.map(row => Standing { ..row, place: 1 + rows.count(other => other.points > row.points) })
+}
+
+fn Standing.add(edit self, game: Game, side: Side) {
+  match game.status().winner() {
+    none => @drawn += 1
+    some(winner) => if winner == side { @won += 1 } else { @lost += 1 }
+  }
+
+  @points = 2 * @won + @drawn
+  @best = max(@best, game.position().coins.of(side))
+}
