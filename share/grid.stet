@@ -1,4 +1,5 @@
 // The map's squares, and the two countries that share them.
+import json { Json }
 
 pub const row_count = 5
 pub const column_count = 4
@@ -12,12 +13,15 @@ pub table Side | country: Str {
   east         | "Eastmere"
 }
 
+pub Side is Json
+
 pub table Side.other(self) -> Side {
   :west => :east
   :east => :west
 }
 
 pub data Square { row: Row, column: Column }
+pub Square is Json
 
 // Players call the top left square A1, and the bottom right one D5.
 pub fn Square.name(self) -> Text { "{"ABCD"[@column..@column + 1]}{@row + 1}" }

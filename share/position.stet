@@ -1,4 +1,5 @@
 // The rules of play. The server judges every move with these, and the page previews it.
+import json { Json }
 import ./farms { Coins, Farm }
 import ./grid { Side, Square, row_count, squares }
 import ./river { River, Shift }
@@ -7,6 +8,7 @@ pub const round_count = 12
 pub const turn_count = 2 * round_count
 
 pub type Move = build(Square) | shift(Shift)
+pub Move is Json
 
 // Why a move isn't allowed.
 pub table Foul | reason: Str {

@@ -1,10 +1,12 @@
 // The river, which is the border. It runs between squares, so each square is in one country.
+import json { Json }
 import ./grid { Row, Side, Square, column_count, row_count }
 
 // Where the river runs in one row, as the number of squares to its west.
 pub type Course = Int where 0 <= it <= column_count
 
 pub data Shift { row: Row, toward: Side }
+pub Shift is Json
 
 pub fn Shift.reversed(self) -> Shift { Shift { row: @row, toward: @toward.other() } }
 

@@ -13,7 +13,9 @@ pub fn name_of(db: State, user_id: Str) -> Text { db.names.get(user_id) else "" 
 
 pub data Me { name: Text, is_host: Bool }
 
-export query me(user: User, db: State) -> Me {
+// Returns none for a visitor.
+export query me(caller: User?, db: State) -> Me? by anyone {
+  user = try caller
   Me { name: name_of(db, user.id), is_host: access.is_host(user) }
 }
 

@@ -2,22 +2,23 @@
 // import that file here.
 import calls { CallError }
 import site
-import ./layout { FormPage }
+import ./layout { Shell }
 import ./account_screen
 import ./game_screen
 import ./home_screen
 import ./host_screen
 import ./people_screen
+import ./practice_screen
 import ./reset_screens
 import ./standings_screen
 import ./sign_in { SignInForm }
 
-// The page's settings, which an ordinary app leaves as they are.
+// The page's settings.
 const config = site.Config {}
 
 // This takes a screen's place if there's no such address, or if a query that the screen awaits is
 // refused.
-view ErrorPage(error: CallError) at else in FormPage {
+view ErrorPage(error: CallError) at else in Shell {
   // If a session has just ended, the layout is already offering a sign-in.
   if error.kind is :signed_out and not Server.session_ended {
     <SignInForm/>

@@ -1,4 +1,5 @@
 // An opponent to practice against, which tries every line of play for a few moves.
+import json { Json }
 import random
 import ../../share/position { Move, Position, mover, round_count }
 
@@ -8,6 +9,8 @@ pub table Level | label: Str | depth: Int {
   steady        | "Steady"   | 2
   cunning       | "Cunning"  | 4
 }
+
+pub Level is Json
 
 // More than any lead that a game can have.
 const unbeatable = 1_000_000

@@ -9,7 +9,7 @@ import ../../src/account
 import ./sign_in { SignInAgain }
 
 // Goes around every screen.
-pub view Layout(children: view()) {
+view Layout(children: view()) {
   <title>"The River Is the Border"</title>
   if Server.session_ended { <SignInAgain/> }
 
@@ -22,48 +22,54 @@ pub view Layout(children: view()) {
   if Server.session_ended { <title>"Sign in again"</title> }
 }
 
-// Goes around a screen that's just a form or a message.
-pub view FormPage(children: view()) in Layout { <main class="flow narrow">children()</main> }
-
-// Goes around the screens that have the top bar.
+// Adds the top bar.
 pub view Shell(children: view()) in Layout {
   live me = await Server.account.me()
 
   // Shows each move as it's made.
-  task live { await Server.follow_changes() }
+  task live {
+    run while @me is not none
+
+    await Server.follow_changes()
+  }
 
   <div class="shell">
     <header>
       <a class="brand" href="/"><Icon name={icons.waves}/>"The River Is the Border"</a>
       <nav>
-        <a href="/" aria-current={current("")}><Icon name={icons.map}/>"Games"</a>
-        <a href="/standings" aria-current={current("standings")}>
-          <Icon name={icons.trophy}/>"Standings"
-        </a>
-        if @me.is_host {
-          <a href="/host" aria-current={current("host")}><Icon name={icons.handshake}/>"Pair"</a>
-          <a href="/people" aria-current={current("people")}><Icon name={icons.users}/>"People"</a>
+        if @me is not none { <NavLink section="" icon={icons.map}>"Games"</NavLink> }
+        <NavLink section="practice" icon={icons.sprout}>"Practice"</NavLink>
+        if @me is not none {
+          <NavLink section="standings" icon={icons.trophy}>"Standings"</NavLink>
+        }
+        if @me?.is_host == true {
+          <NavLink section="host" icon={icons.handshake}>"Pair"</NavLink>
         }
       </nav>
-      <AccountMenu name={@me.name}/>
+      if @me is some(me) {
+        <AccountMenu me={me}/>
+      } else {
+        <a class="button" href="/">"Play a friend"</a>
+      }
     </header>
     <main class="flow">children()</main>
   </div>
 }
 
-// The `aria-current` of the link to this section.
-live section = router.segments().first() else ""
-
-fn current(linked: Str) -> Literal? {
-  if @section == linked { "page" } else { none }
+view NavLink(section: Str, icon: icons.Drawing, children: view()) {
+  <a href="/{section}" aria-current={if (router.segments().first() else "") == section { "page" }}>
+    <Icon name={icon}/>
+    children()
+  </a>
 }
 
-view AccountMenu(name: Str) {
+view AccountMenu(me: account.Me) {
   <menus.Menu class="ghost" aria-label="Your account">
     view label() {
-      <Avatar name={name}/> <span class="wide-only">{name}</span>
+      <Avatar name={me.name}/> <span class="wide-only">{me.name}</span>
     }
     <menus.MenuLink href="/account">"Settings"</menus.MenuLink>
+    if me.is_host { <menus.MenuLink href="/people">"People"</menus.MenuLink> }
     <menus.MenuItem on.click={Server.sign_out("/")}>"Sign out"</menus.MenuItem>
   </menus.Menu>
 }
