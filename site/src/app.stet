@@ -10,8 +10,9 @@ import ./host_screen
 import ./people_screen
 import ./practice_screen
 import ./reset_screens
+import ./rules_screen
 import ./standings_screen
-import ./sign_in { SignInForm }
+import ./welcome { Welcome }
 
 // The page's settings.
 const config = site.Config {}
@@ -21,7 +22,7 @@ const config = site.Config {}
 view ErrorPage(error: CallError) at else in Shell {
   // If a session has just ended, the layout is already offering a sign-in.
   if error.kind is :signed_out and not Server.session_ended {
-    <SignInForm/>
+    <Welcome/>
   } else {
     <h1>{error.message}</h1>
     <a href="/">"Go to your games"</a>

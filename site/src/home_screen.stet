@@ -19,7 +19,15 @@ view HomeScreen(finished: Size = page_size) at "/" in Shell {
     <AskButton has_asked={@has_asked}/>
   </header>
   if @listed.going.is_empty() {
-    <p class="empty">"When a host pairs you with a friend, your game will be here."</p>
+    <div class="empty">
+      <p>"When a host pairs you with a friend, your game will be here."</p>
+      <p>
+        "Meanwhile, "
+        <a href="/rules">"learn the rules"</a>
+        " or "
+        <a href="/practice">"play the computer"</a> "."
+      </p>
+    </div>
   } else {
     <div id="going"><GameCards listed={@listed.going}/></div>
   }

@@ -39,6 +39,7 @@ pub view Shell(children: view()) in Layout {
       <nav>
         if @me is not none { <NavLink section="" icon={icons.map}>"Games"</NavLink> }
         <NavLink section="practice" icon={icons.sprout}>"Practice"</NavLink>
+        <NavLink section="rules" icon={icons.book_open}>"Rules"</NavLink>
         if @me is not none {
           <NavLink section="standings" icon={icons.trophy}>"Standings"</NavLink>
         }

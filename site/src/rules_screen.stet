@@ -1,0 +1,72 @@
+// How to play, with a picture for each kind of move.
+import ./examples { Example }
+import ./layout { Shell }
+
+view RulesScreen() at "/rules" in Shell {
+  <title>"How to play"</title>
+  <header>
+    <hgroup>
+      <h1>"How to play"</h1>
+      <p>
+        "Two countries, one river, twelve rounds. On your turn, build a farm or bend the border."
+      </p>
+    </hgroup>
+    <a class="button primary" href="/practice">"Try it against the computer"</a>
+  </header>
+  <div class="lessons">
+    <figure>
+      <Example moves={examples.building}/>
+      <figcaption>
+        <h2>"Build a farm"</h2>
+        <p>
+          "Pick an empty square on your own side. Westmark builds barns, and Eastmere windmills. A farm at home pays its builder "
+          <b>"3 coins"</b>
+          " a round."
+        </p>
+      </figcaption>
+    </figure>
+    <figure>
+      <Example moves={examples.stranding}/>
+      <figcaption>
+        <h2>"Or shift the river"</h2>
+        <p>
+          "Move one row sideways, and a square changes countries. A farm that's stranded abroad pays its builder "
+          <b>"1"</b>
+          " and its new country "
+          <b>"2"</b> "."
+        </p>
+      </figcaption>
+    </figure>
+    <figure>
+      <Example moves={examples.flooding}/>
+      <figcaption>
+        <h2>"Beware of tight bends"</h2>
+        <p>
+          "A square with the river on three sides turns to marsh. Any farm there is "
+          <b>"washed away"</b>
+          ", and nobody can build until the bend opens."
+        </p>
+      </figcaption>
+    </figure>
+  </div>
+  <div class="columns">
+    <section>
+      <h2>"What the river won't do"</h2>
+      <ul>
+        <li>"You can't reverse the shift that your opponent just made. A turn later, you can."</li>
+        <li>"Neighboring rows stay within one column of each other."</li>
+        <li>"The river can reach the edge of the map, but can't leave it."</li>
+      </ul>
+    </section>
+    <section>
+      <h2>"Harvests, and winning"</h2>
+      <ul>
+        <li>"In each round Westmark moves, and then Eastmere. Nobody can pass."</li>
+        <li>
+          "Then every farm pays, under the border as it is. Its three dots show who gets the coins."
+        </li>
+        <li>"After twelve rounds, the richer country wins."</li>
+      </ul>
+    </section>
+  </div>
+}
