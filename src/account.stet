@@ -1,5 +1,5 @@
 // Joining, signing in, and a user's own account.
-import calls
+import calls { Edit }
 import server/backend { Password, Session, User }
 import ../share/joining { anyone_may_join }
 import ./access
@@ -17,6 +17,16 @@ pub data Me { name: Text, is_host: Bool }
 export query me(caller: User?, db: State) -> Me? by anyone {
   user = try caller
   Me { name: name_of(db, user.id), is_host: access.is_host(user) }
+}
+
+export mutation rename(user: User, edit db: State, change: Edit<UserName>) -> UserName {
+  name = change.over(db.names.get(user.id) else fail calls.not_found())
+  db.names.put(user.id, name)
+  name
+}
+
+export query my_name(user: User, db: State) -> UserName {
+  db.names.get(user.id) else fail calls.not_found()
 }
 
 export query is_admin(user: User) -> Bool { user.role >= Role.admin.rank() }

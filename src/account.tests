@@ -4,6 +4,7 @@ import server/scenarios {
   Checkpoint, Reply, TestClient, anonymous, as_user, becomes_true, checkpoint, last_as_reply,
 }
 import ./main { play }
+import ./pairing { new_game }
 import ./people { invited }
 
 // `Server.FILE.NAME(…)` makes the call that the page would. A client's `send` sends it and returns
@@ -80,5 +81,18 @@ test "nobody joins without the code that was mailed to their address" with scena
     refusal = if anyone_may_join { "That code is wrong" } else { "You need an invitation" }
     expect post_join("bo", code).contains(refusal)
     expect anonymous().send(Server.account.sign_in("bo@example.com", "a-password")) fails _
+  })
+}
+
+test "a player changes their name, and their opponent sees it" with scenarios, test_tabs {
+  play(() => {
+    (ann, bo, id) = new_game()
+    tab = ann.open_tab("/account")
+    tab.type("What other players call you", " ")
+    tab.click("Change name")
+    expect tab.is_visible("Enter a name of up to 100 characters.")
+    tab.type("What other players call you", "Annika")
+    tab.click("Change name")
+    expect bo.open_tab("/games/{id}").is_visible("Annika and Bo")
   })
 }
