@@ -11,6 +11,10 @@
 .west { --land: light-dark(#ecd596, #5a4a24); --paint: light-dark(#bb3f2b, #e2634b); --ink: light-dark(#9c3220, #ffa792) }
 .east { --land: light-dark(#b7d698, #33502f); --paint: light-dark(#5a47a8, #9583e6); --ink: light-dark(#4d3b99, #c3b7ff) }
 
+h1, .flow > section > h2, .columns > section > h2 { font-family: var(--font-heading); overflow-wrap: anywhere }
+.flow > section, .columns > section { border-top: 1px solid var(--border) }
+.own-name { overflow: hidden; max-width: 10rem; text-overflow: ellipsis; white-space: nowrap }
+
 .sign-in { width: 100%; max-width: 24rem; margin-inline: auto }
 .signed-out { visibility: hidden }
 .sign-in-again { width: 26rem; border: 0; background: none; box-shadow: none }

@@ -67,7 +67,7 @@ view NavLink(section: Str, icon: icons.Drawing, children: view()) {
 view AccountMenu(me: account.Me) {
   <menus.Menu class="ghost" aria-label="Your account">
     view label() {
-      <Avatar name={me.name}/> <span class="wide-only">{me.name}</span>
+      <Avatar name={me.name}/> <span class="own-name wide-only">{me.name}</span>
     }
     <menus.MenuLink href="/account">"Settings"</menus.MenuLink>
     if me.is_host { <menus.MenuLink href="/people">"People"</menus.MenuLink> }

@@ -12,9 +12,11 @@
   stroke-linejoin: round;
 }
 
-.shore { stroke: light-dark(#fbf6e4, #16324a); stroke-width: 32 }
-.water { stroke: light-dark(#4aa5d8, #3585b8); stroke-width: 24 }
-.current { stroke: #ffffff8c; stroke-width: 2.5; stroke-dasharray: 14 30; animation: flow 2.4s linear infinite }
+.shore { stroke: light-dark(#a9dcf0, #27587a); stroke-width: 32 }
+.water { stroke: light-dark(#4aa5d8, #3585b8); stroke-width: 23 }
+.current { stroke: #ffffff70; stroke-width: 2; stroke-dasharray: 18 46 5 51; translate: -5px -5px; animation: flow 6s linear infinite }
+.current.slow { stroke-dasharray: 3 22 11 84; translate: 5px 5px; animation-duration: 9s }
+.tree { fill: light-dark(#3f6b3a59, #00000047) }
 .old-bed { stroke: light-dark(#2c7fb0, #7cc0ea); stroke-width: 4; stroke-dasharray: 1 10 }
 .pools { stroke: light-dark(#3d8fb5, #5aa6cc); stroke-width: 2 }
 .reeds { stroke: light-dark(#4c7a4a, #7fae73); stroke-width: 2 }
@@ -33,7 +35,7 @@
 
 .emblem { flex: none; width: var(--emblem-size, 1.75rem); border-radius: 28%; background: var(--land) }
 
-@keyframes flow { to { stroke-dashoffset: -44 } }
+@keyframes flow { to { stroke-dashoffset: -120 } }
 @keyframes rise { from { opacity: 0; transform: scale(0.6) } }
 @keyframes sink { from { opacity: 1; transform: none } }
 

@@ -14,13 +14,17 @@ pub view MapPicture(position: Position, previous: Position? = none, is_thumbnail
     for square in squares key square {
       <Plot square={square} is_marsh={position.river.is_marsh(square)}/>
     }
+    <Woods/>
     if not is_thumbnail { <Coordinates/> }
     if previous is some(earlier) and earlier.river != position.river {
       <path class="old-bed" d={river_path(earlier.river)}/>
     }
     <path class="shore" d={@course}/>
     <path class="water" d={@course}/>
-    if not is_thumbnail { <path class="current" d={@course}/> }
+    if not is_thumbnail {
+      <path class="current" d={@course}/>
+      <path class="current slow" d={@course}/>
+    }
     for farm in position.farms key farm.square { <Farmstead farm={farm} river={position.river}/> }
     if previous is some(earlier) {
       for farm in earlier.farms if not position.farms.has(farm) key farm.square {
@@ -47,6 +51,17 @@ fn river_path(river: River) -> Text {
 }
 
 fn place(square: Square) -> Text { "translate({square.column * 100} {square.row * 100})" }
+
+// The trees stand between the rows, clear of the arrows.
+view Woods() {
+  for line in 1..row_count {
+    for x in [-55, -33, 433, 455] {
+      <g class="tree" transform="translate({x} {line * 100 + (x + line * 7).floor_mod(11) - 3})">
+        <path d="M0 -17l7 12h-3l6 10h-8v5h-4v-5h-8l6-10h-3z"/>
+      </g>
+    }
+  }
+}
 
 view Coordinates() {
   for square in squares key square {

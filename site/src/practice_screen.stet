@@ -72,9 +72,9 @@ view PracticeScreen() at "/practice" in Shell {
 
 fn seats_for(mine: Side) -> Seats {
   if mine is :west {
-    Seats { west: "You", east: "Computer", mine }
+    Seats { west: "Challenger", east: "Computer", mine }
   } else {
-    Seats { west: "Computer", east: "You", mine }
+    Seats { west: "Computer", east: "Challenger", mine }
   }
 }
 

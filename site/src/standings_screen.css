@@ -1,1 +1,6 @@
 .player { display: inline-flex; gap: 0.6rem; align-items: center }
+
+/* A phone keeps the rows, which are easier to compare than cards, and drops the last columns. */
+@media (width < 36rem) {
+  .standings :global(tr > :nth-child(n + 5)) { display: none }
+}

@@ -4,6 +4,8 @@ import extra/data_table
 import ../../src/standings
 import ./layout { Shell }
 
+const rows_on_a_page = data_table.Query {}.page_size
+
 view StandingsScreen() at "/standings" in Shell {
   live rows = await Server.standings.list()
   live columns = [
@@ -24,11 +26,11 @@ view StandingsScreen() at "/standings" in Shell {
   if @rows.is_empty() {
     <p class="empty">"Nobody has finished a game yet."</p>
   } else {
-    <data_table.Table table={@table} label="Standings" cards={false}>
+    <data_table.Table table={@table} label="Standings" class="standings" cards={false}>
       view cell(row, field) {
         match field {
           "name" => <span class="player">
-            <Avatar name={row.name}/>
+            <Avatar name={row.name} class="wide-only"/>
             <span class="name">{row.name}</span>
             if row.is_me { <span class="badge primary">"You"</span> }
           </span>
@@ -37,6 +39,6 @@ view StandingsScreen() at "/standings" in Shell {
         }
       }
     </data_table.Table>
-    <data_table.Footer table={@table}/>
+    if @rows.size > rows_on_a_page { <data_table.Footer table={@table}/> }
   }
 }

@@ -9,7 +9,7 @@ import ./seats { Seats }
 pub view TurnSummary(seats: Seats, status: Status, now: Position, previous: Position?, on.replay) {
   <header>
     <h2>
-      if status.winner() is not none { <Icon name={icons.trophy}/> } {seats.headline(status)}
+      if status is :won(_) { <Icon name={icons.trophy}/> } {seats.headline(status)}
     </h2>
     <span class="round">"Round {now.round()} of {round_count}"</span>
   </header>

@@ -30,7 +30,7 @@ test "a new game swaps the banks, and the computer moves once though two tabs ar
     tab.click("New game")
     tab.click("Start a new one")
     wait(5s)
-    expect other.texts(css(".country h2")) == ["Computer", "You"]
+    expect other.texts(css(".country h2")) == ["Computer", "Challenger"]
     expect other.count(css(".story")) == 1 and other.is_visible("Your move")
   })
 }
