@@ -179,6 +179,8 @@ pub proof fn a_shift_is_not_undone(start: Position, shift: Shift, reply: Move) {
 
 // Returns none if any of the moves isn't allowed.
 pub fn replay(moves: [Move]) -> Position? {
+  claim if result is some(last) { last.turn == moves.size and last.last_move == moves.last() }
+
   var position = Position()
   for move in moves {
     if position.foul(move) is not none { return none }

@@ -33,9 +33,18 @@ pub fn Game.pair(self) -> (Text, Text) {
   if @west_id < @east_id { (@west_id, @east_id) } else { (@east_id, @west_id) }
 }
 
-pub fn Game.is_over(self) -> Bool { @ending is not none or @moves.size >= turn_count }
+pub fn Game.is_over(self) -> Bool {
+  // The store's rules and the mutations both call this, so only a claim would notice a slip in it.
+  claim result == not (@ending is none and @moves.size < 24)
 
-pub fn Game.has_result(self) -> Bool { @is_over() and @ending != some(:called_off) }
+  @ending is not none or @moves.size >= turn_count
+}
+
+pub fn Game.has_result(self) -> Bool {
+  claim result == (@ending is some(:resigned(_)) or (@ending is none and @moves.size >= 24))
+
+  @is_over() and @ending != some(:called_off)
+}
 
 pub fn Game.has_moved(self, side: Side) -> Bool {
   @moves.size > (if side is :west { 0 } else { 1 })

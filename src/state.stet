@@ -74,14 +74,11 @@ pub State is saved_state.Stored {
   // nothing is saved. state.tests breaks each one on purpose.
   fn rules(before: State, after: State, edit tx: saved_state.Tx) {
     State { names, games, requests, notes } = after
+    is_host = tx.role >= Role.host.rank()
 
     only_own_name = names.all_changes(before.names, (member_id, _, _) => member_id == tx.user_id)
-    tx.guard_rule(
-      "only a host can set someone else's name",
-      only_own_name or tx.role >= Role.host.rank(),
-    )
+    tx.guard_rule("only a host can set someone else's name", only_own_name or is_host)
 
-    is_host = tx.role >= Role.host.rank()
     hosts_pair = games.all_changes(before.games, (_, was, now) => {
       was is not none or is_host or before.is_rematch_by(now, tx.user_id)
     })

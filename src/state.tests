@@ -14,11 +14,12 @@ fn note_in(game_id: Str, author: Side, text: NoteText = "Hello") -> Private<Note
 }
 
 // Returns whether the rules let `user_id` make this edit, in a State where Ann is playing Bo, and
-// has finished a game with Di.
+// has finished a game with Di. Her game with Ed was called off.
 fn is_allowed(user_id: Str, role: Int = 0, make_edit: fn(edit State)) -> Bool {
   var before = State {}
   before.games.insert("1", game_of("ann", "bo", "A1 3<"))
   before.games.insert("over", game_of("ann", "di", whole_game))
+  before.games.insert("off", Game { ..game_of("ann", "ed"), ending: :called_off })
   before.notes.insert(("1", 0), note_in("1", :west))
   before.requests.insert("cy", Moment.epoch())
   var after = copy before, tx = saved_state.fake_tx(user_id, Moment.epoch(), role)
@@ -40,6 +41,7 @@ test "only a host pairs people, but for a rematch" {
   expect may_add_rematch(each("ann", "di"), "over", game_of("di", "ann"))
   expect not may_add_rematch("bo", "over", game_of("di", "ann"))
   expect not may_add_rematch("ann", "over", each(game_of("ann", "di"), game_of("cy", "ann")))
+  expect not may_add_rematch("ann", "off", game_of("ed", "ann"))
   expect not may_add_rematch("ann", "none", game_of("di", "ann"))
 }
 

@@ -2,16 +2,15 @@
 import test_tabs { BrowserTab, css }
 import server/scenarios { becomes_true, kill, start, wait }
 import ../../share/position { moves_of }
-import ../account { joined }
+import ../account { joined, signed_in }
 import ../games { make_moves, moving }
 import ../main { play }
 import ../pairing { new_game }
+import ../people { id_of }
 
 with scenarios, test_tabs
 
-pub fn choose_square(tab: BrowserTab, name: Str) {
-  tab.click(css("button[aria-label^='{name} in']"))
-}
+fn choose_square(tab: BrowserTab, name: Str) { tab.click(css("button[aria-label^='{name} in']")) }
 
 test "two players take turns, and each sees what the other did" {
   play(() => {
@@ -107,5 +106,16 @@ test "an open game carries on after the server restarts" {
     start([])
     ann.send(moving(id, 0, "A1"))
     expect becomes_true(1m, () => tab.is_visible("Your move"))
+  })
+}
+
+test "a player whose account is disabled mid-game can no longer move" {
+  play(() => {
+    ((ann, bo, id), host) = (new_game(), signed_in("admin"))
+    tab = ann.open_tab("/games/{id}")
+    host.send(Server.people.set_disabled(id_of(host, "Ann"), true))
+    expect becomes_true(1m, () => tab.is_visible("Sign in"))
+    expect ann.send(moving(id, 0, "A1")) fails e and e.kind is :signed_out
+    expect bo.send(Server.games.one(id)).moves.is_empty()
   })
 }
