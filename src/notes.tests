@@ -19,6 +19,7 @@ test "two players pass notes, which stay with their own game" with test_tabs {
     east.click("Send the note")
     expect becomes_true(5s, () => west.texts(css(".note p")) == ["Leave row 3 alone?", "Never."])
     expect west.texts(css(".note.mine p")) == ["Leave row 3 alone?"]
+    expect west.has_text(css(".note.east small"), "Bo, ")
     expect east.texts(css(".note.west p")) == ["Leave row 3 alone?"]
 
     west.type("Your note", each(" ".repeat(3), "x".repeat(301)))

@@ -21,6 +21,7 @@ test "a player who is ahead resigns, once they've confirmed it, and their oppone
     west.click("Resign the game")
     expect becomes_true(5s, () => east.is_visible("Ann resigned"))
     expect east.texts(css(".country.active h2")) == ["Bo"] and not east.is_visible("Resign")
+    expect east.is_visible("You won.") and west.is_visible("Bo won.")
     expect west.is_visible("You resigned") and west.is_disabled("A2 in Westmark: empty")
   })
 }

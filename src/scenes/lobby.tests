@@ -1,8 +1,10 @@
 // The lists on the first screen.
+import calls { Seen }
 import test_tabs { css }
 import server/scenarios { wait }
 import ../../share/position { whole_game }
 import ../account { joined }
+import ../endings
 import ../games { make_moves }
 import ../main { play }
 import ../pairing { new_game, paired }
@@ -47,5 +49,20 @@ test "older games are shown on request, newest first" {
 test "a newcomer is told how a game begins" {
   play(() => {
     expect joined("Ann").open_tab("/").has_text(css(".empty"), "When a host pairs you")
+  })
+}
+
+test "the six latest games of other people are offered to watch, unless they were called off" {
+  play(() => {
+    (ann, bo) = (joined("Ann"), joined("Bo"))
+    for number in 1..=8 {
+      _ = joined("P{number}")
+      id = paired("Bo", "P{number}")
+      if number == 5 { bo.send(Server.endings.call_off(id, Seen.of(0))) }
+      wait(1m)
+    }
+
+    expect ann.open_tab("/").texts(css("#to-watch .east span"))
+      == ["P8", "P7", "P6", "P4", "P3", "P2"]
   })
 }

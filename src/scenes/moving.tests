@@ -22,6 +22,8 @@ test "two players take turns, and each sees what the other did" {
     expect west.is_visible("Bo's move") and west.is_disabled("A1 in Westmark: empty")
 
     expect becomes_true(5s, () => east.is_visible("Ann built a farm on B1."))
+    expect east.attribute(css(".latest"), "aria-label") == "B1 in Westmark: Ann's farm"
+    expect east.texts(css(".country small")) == ["Westmark", "Eastmere · you"]
     east.click("Shift row 1 west")
     east.click("Make this move")
     news = "Bo shifted row 1 west. Your farm on B1 is stranded in Eastmere."

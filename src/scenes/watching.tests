@@ -1,7 +1,7 @@
 // What the game screen shows.
 import test_tabs { BrowserTab, css }
 import server/scenarios { becomes_true }
-import ../../share/position { whole_game }
+import ../../share/position { drawn_game, whole_game }
 import ../account { joined }
 import ../games { make_moves }
 import ../main { play }
@@ -32,6 +32,7 @@ test "the map shows the river, the marsh, each farm and who it pays" {
       + " L300 256 Q300 300 256 300 L244 300 Q200 300 200 344"
       + " L200 356 Q200 400 200 400 L200 400 Q200 400 200 444 V540"
     expect tab.attribute(css(".water"), "d") == river
+    expect (tab.attribute(css(".old-bed"), "d") else "").contains("L200 156 Q200 200 200 200")
   })
 }
 
@@ -53,5 +54,15 @@ test "a spectator sees the coins and the harvests change, and who wins" {
     expect becomes_true(5s, () => tab.is_visible("Ann won"))
     expect tab.texts(css(".coins")) == ["162 coins", "153 coins"]
     expect tab.count(css(".income")) == 0
+  })
+}
+
+test "equal coins after twelve rounds are a draw" {
+  play(() => {
+    (ann, bo, id) = new_game()
+    make_moves(ann, bo, id, drawn_game)
+    tab = bo.open_tab("/games/{id}")
+    expect tab.is_visible("A draw") and tab.texts(css(".coins")) == ["225 coins", "225 coins"]
+    expect tab.count(css(".country.active")) == 0
   })
 }
