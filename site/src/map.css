@@ -14,7 +14,7 @@
 
 .shore { stroke: light-dark(#a9dcf0, #27587a); stroke-width: 32 }
 .water { stroke: light-dark(#4aa5d8, #3585b8); stroke-width: 23 }
-.current { stroke: #ffffff70; stroke-width: 2; stroke-dasharray: 18 46 5 51; translate: -5px -5px; animation: flow 6s linear infinite }
+.current { stroke: #ffffff70; stroke-width: 2; stroke-dasharray: 18 46 5 51; translate: -5px -5px; animation: flow 6s ease-out }
 .current.slow { stroke-dasharray: 3 22 11 84; translate: 5px 5px; animation-duration: 9s }
 .tree { fill: light-dark(#3f6b3a59, #00000047) }
 .old-bed { stroke: light-dark(#2c7fb0, #7cc0ea); stroke-width: 4; stroke-dasharray: 1 10 }
@@ -35,7 +35,8 @@
 
 .emblem { flex: none; width: var(--emblem-size, 1.75rem); border-radius: 28%; background: var(--land) }
 
-@keyframes flow { to { stroke-dashoffset: -120 } }
+/* The water runs for a while after each move and then rests, since a game may be open for hours. */
+@keyframes flow { 0%, 5% { opacity: 0 } 15% { opacity: 1 } to { stroke-dashoffset: -120 } }
 @keyframes rise { from { opacity: 0; transform: scale(0.6) } }
 @keyframes sink { from { opacity: 1; transform: none } }
 

@@ -22,8 +22,10 @@ pub view MapPicture(position: Position, previous: Position? = none, is_thumbnail
     <path class="shore" d={@course}/>
     <path class="water" d={@course}/>
     if not is_thumbnail {
-      <path class="current" d={@course}/>
-      <path class="current slow" d={@course}/>
+      <g key={position.turn}>
+        <path class="current" d={@course}/>
+        <path class="current slow" d={@course}/>
+      </g>
     }
     for farm in position.farms key farm.square { <Farmstead farm={farm} river={position.river}/> }
     if previous is some(earlier) {
