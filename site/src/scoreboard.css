@@ -16,7 +16,7 @@
 
 .country.active { border-color: var(--paint) }
 
-header { display: flex; gap: 0.6rem; align-items: center; width: 100% }
+header { display: flex; flex-wrap: nowrap; gap: 0.6rem; align-items: center; width: 100% }
 header div { min-width: 0 }
 h2 { overflow: hidden; margin: 0; font-size: 1.1rem; text-overflow: ellipsis; white-space: nowrap }
 small { display: block; color: var(--ink); white-space: nowrap }
