@@ -9,6 +9,7 @@ import ./pairing { paired }
 import ./people { invited }
 import ./endings
 import ./rematches
+import ./notes
 
 // This fails if a user can see or change what's another's, or use what's only for staff. It finds
 // each export by itself. What the app is meant to share is listed here.
@@ -30,13 +31,18 @@ test "each route keeps users apart" with scenarios {
 test "only a host can tell what a player's email address is" with scenarios {
   set_time_limit(5m)
   two_worlds.run(play, worlds => {
-    (admin, (bo, _)) = (signed_in("admin"), invited("bo"))
+    (admin, (bo, bo_id), (_, cy_id)) = (signed_in("admin"), invited("bo"), invited("cy"))
+    outsiders = [bo, anonymous()]
     _ = worlds.secretly_either(
       owner: admin,
-      outsiders: [bo, anonymous()],
+      outsiders: outsiders,
       () => admin.post_call(Server.people.invite("Ann", "ann@example.com", :player)),
       () => admin.post_call(Server.people.invite("Ann", "amy@example.com", :player)),
     )
+
+    // two_worlds can't make up two people's ids.
+    for outsider in outsiders { _ = outsider.post_call(Server.pairing.pair(bo_id, cy_id)) }
+    _ = admin.send(Server.pairing.pair(bo_id, cy_id))
   })
 }
 
@@ -54,11 +60,15 @@ fn set_up_users(name: Str) -> Customer {
   ((clerk, _), (leaver, leaver_id)) =
     (invited("clerk-{name}", :host), invited("left-{name}", :host))
   rival = joined("rival-{name}")
+  leaver.send(Server.notes.send(paired("left-{name}", name), "A note from left-{name}"))
   user.send(Server.endings.call_off(paired(name, "rival-{name}"), Seen.of(0)))
   resigned = paired("rival-{name}", name)
   user.send(Server.endings.resign(resigned))
   id = user.send(Server.rematches.start(resigned))
   make_moves(user, rival, id, "A1 D1")
+
+  // A pairing only works once, so it comes after everyone who has to try it first.
+  _ = paired(name, "old-{name}")
   Customer {
     people: [user, rival],
     staff: [copy admin, copy clerk],  // They may see every user's data.

@@ -4,6 +4,7 @@ import server/two_worlds
 import ./account { joined, signed_in }
 import ./main { play }
 import ./pairing { new_game, paired }
+import ./reset { use_reset_links }
 
 with scenarios
 
@@ -50,6 +51,7 @@ test "nobody else can tell that a note was sent" {
       outsiders: outsiders,
       () => ann.post_call(Server.notes.send(id, "Truce?")),
     )
+    use_reset_links(outsiders)
   })
 }
 

@@ -1,7 +1,17 @@
 import test_tabs { open_tab }
-import server/scenarios { anonymous, checkpoint }
-import ./account { joined, mailed_code, sign_in_by_form }
+import server/scenarios { TestClient, anonymous, checkpoint }
+import ./account { address_of, joined, mailed_code, sign_in_by_form }
 import ./main { play }
+
+// two_worlds can't make up a mailed code, so this has each of its outsiders send a real one.
+pub fn use_reset_links(outsiders: [TestClient]) {
+  for number, outsider in outsiders {
+    name = "forgetful{number}"
+    (_, since) = (joined(name), checkpoint())
+    outsider.send(Server.reset.send_link(address_of(name)))
+    outsider.send(Server.reset.set_password(mailed_code(name, since), "another-password"))
+  }
+}
 
 test "a mailed link replaces a forgotten password, and works once" with scenarios, test_tabs {
   play(() => {
