@@ -3,6 +3,7 @@ import json { Json }
 import ./farms { Coins, Farm }
 import ./grid { Side, Square, row_count, squares }
 import ./river { River, Shift }
+import ./rulebook
 
 pub const round_count = 12
 pub const turn_count = 2 * round_count
@@ -35,6 +36,9 @@ pub type Position {
   pub readonly last_move: Move?,
 }
   claim 0 <= @turn <= turn_count
+  // A turn adds one farm at most, and a farm pays 3 in all, so the coins can't overflow.
+  claim @farms.size <= @turn
+  claim @coins.west >= 0 and @coins.east >= 0 and @coins.west + @coins.east <= 72 * @turn
   // No farm stands in marsh, or shares its square with another.
   claim every farm in @farms { not @river.is_marsh(farm.square) }
   claim every later in 0..@farms.size {
@@ -109,6 +113,7 @@ spec fn Position.is_legal(self, move: Move) -> Bool {
 pub fn Position.after(self, move: Move) -> Position {
   require @foul(move) is none
 
+  claim never panics
   claim result.turn == @turn + 1 and result.last_move == some(move)
 
   // Building adds one farm, and shifting only removes those that it leaves in marsh.
@@ -177,12 +182,43 @@ pub proof fn a_shift_is_not_undone(start: Position, shift: Shift, reply: Move) {
   claim start.after(:shift(shift)).after(reply).river != start.river
 }
 
+// Whether this is where the rulebook says that these moves lead.
+pub spec fn Position.follows_from(self, moves: [Move]) -> Bool {
+  @turn == moves.size
+    and @last_move == moves.last()
+    and (every row in 0..5 { @river.courses[row] == rulebook.course(moves, row) })
+    and @farms == rulebook.farms(moves)
+    and @coins.west == rulebook.coins(moves, :west)
+    and @coins.east == rulebook.coins(moves, :east)
+}
+
+// The code and the rulebook agree on the last of these moves, if they did on those before it.
+proof fn keeps_to_the_rulebook(position: Position, moves: [Move]) {
+  require moves.size > 0 and position.follows_from(moves[..moves.size - 1])
+
+  spec move = moves[moves.size - 1]
+  claim (position.foul(move) is none) == rulebook.allows(moves[..moves.size - 1], move)
+  claim if position.foul(move) is none { position.after(move).follows_from(moves) }
+
+  if position.foul(move) is not none { return }
+  next = position.after(move)
+  prove every row in 0..5 { next.river.courses[row] == rulebook.course(moves, row) }
+  prove next.farms == rulebook.farms(moves)
+  prove next.harvest().west == next.farms.sum(farm => rulebook.pay(moves, farm, :west))
+  prove next.harvest().east == next.farms.sum(farm => rulebook.pay(moves, farm, :east))
+}
+
 // Returns none if any of the moves isn't allowed.
 pub fn replay(moves: [Move]) -> Position? {
-  claim if result is some(last) { last.turn == moves.size and last.last_move == moves.last() }
+  claim never panics
+  claim (result is not none) == rulebook.is_game(moves)
+  claim if result is some(last) { last.follows_from(moves) }
 
   var position = Position()
-  for move in moves {
+  for turn, move in moves {
+    invariant position.follows_from(moves[..turn]) and rulebook.is_game(moves[..turn])
+
+    proof keeps_to_the_rulebook(position, moves[..turn + 1])
     if position.foul(move) is not none { return none }
     position = position.after(move)
   }
@@ -192,5 +228,7 @@ pub fn replay(moves: [Move]) -> Position? {
 
 // For moves that have already been judged, such as a saved game's.
 pub fn position_after(moves: [Move]) -> Position {
+  claim rulebook.is_game(moves) and result.follows_from(moves)
+
   replay(moves) else panic("a game has only legal moves")
 }

@@ -21,6 +21,9 @@ pub fn Status.of(position: Position) -> Status {
 pub fn Status.is_over(self) -> Bool { self is not :to_move(_) }
 
 pub fn Status.winner(self) -> Side? {
+  claim (result == some(:west)) == (self == :won(:west) or self == :resigned(:east))
+  claim (result == some(:east)) == (self == :won(:east) or self == :resigned(:west))
+
   match self {
     :won(side) => side
     :resigned(side) => side.other()

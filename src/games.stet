@@ -42,6 +42,13 @@ export query may_call_off(user: User, db: State, id: Text) -> Bool {
 }
 
 export query one(user: User, db: State, id: Text) -> ShownGame {
+  claim succeeds == db.games.has(id)
+  claim if succeeds {
+    db.games.row(id) is some(game)
+      and result.moves == game.moves
+      and result.status == game.outcome()
+  }
+
   shown(db, user.id, id, access.game(db, id))
 }
 

@@ -2,6 +2,7 @@
 // with them.
 import ../share/grid { Side }
 import ../share/position { Move, Position, position_after, turn_count }
+import ../share/rulebook
 import ../share/status { Status }
 
 // What can end a game before its last move.
@@ -53,9 +54,26 @@ pub fn Game.has_moved(self, side: Side) -> Bool {
 pub fn Game.position(self) -> Position { position_after(@moves) }
 
 pub fn Game.status(self) -> Status {
+  claim result == @outcome()
+
   match @ending {
     some(:resigned(side)) => :resigned(side)
     some(:called_off) => :called_off
     none => Status.of(@position())
   }
+}
+
+// How a game should be said to stand, by the rulebook.
+pub spec fn Game.outcome(self) -> Status {
+  if @ending is some(:resigned(side)) { return :resigned(side) }
+  if @ending is some(:called_off) { :called_off } else { rulebook.outcome(@moves) }
+}
+
+// Nobody loses unless they resigned, or played all twelve rounds and were paid less.
+pub proof fn nobody_is_robbed(game: Game, side: Side, opponent: Side) {
+  require side != opponent and game.status().winner() == some(opponent)
+
+  claim game.ending == some(:resigned(side))
+    or (game.moves.size == 24
+      and rulebook.coins(game.moves, side) < rulebook.coins(game.moves, opponent))
 }

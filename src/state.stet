@@ -126,7 +126,8 @@ pub State is saved_state.Stored {
       game => game.moves,
       moves => position.replay(moves) is not none,
     )
-    checks.guard_rule("every game can be replayed", are_legal)
+    kept_are_legal = checks.keeps_rule("every game can be replayed", are_legal)
+    proved require kept_are_legal
   }
 }
 
