@@ -1,17 +1,47 @@
 // The ways to end a game before its twelfth round.
 import calls { Seen }
 import server/backend { Tx }
+import ../share/grid { Side }
 import ./access
+import ./roles { Role }
 import ./saved_game { Ending, Game }
 import ./state { State }
 
 export mutation resign(edit db: State, edit tx: Tx, id: Text) {
+  spec found = (old db).games.row(id)
+
+  // A player can resign at any time, and their opponent then wins.
+  claim succeeds == (found is some(game) and game.is_going() and game.is_played_by(tx.user_id))
+  claim if succeeds and found is some(game) {
+    spec own_side = if tx.user_id == game.west_id { Side.west } else { Side.east }
+    db.has_only_saved(old db, id, Game { ..game, ending: :resigned(own_side), moved_at: tx.now })
+  }
+
   side = access.own_side(db, tx.user_id, id)
   end(edit db, id, access.game(db, id), :resigned(side), tx.now)
 }
 
 // `turn` is how many moves had been made when the game seemed to have stalled.
 export mutation call_off(edit db: State, edit tx: Tx, id: Text, turn: Seen<Int>) {
+  spec found = (old db).games.row(id)
+
+  // A player can decline until their first move, and a host can call off other people's games.
+  claim succeeds
+    == (found is some(saved)
+      and saved.is_going()
+      and turn.value == saved.moves.size
+      and (if tx.user_id == saved.west_id {
+        saved.moves.size == 0
+      } else if tx.user_id == saved.east_id {
+        saved.moves.size <= 1
+      } else {
+        tx.role >= Role.host.rank()
+      }))
+
+  claim if succeeds and found is some(saved) {
+    db.has_only_saved(old db, id, Game { ..saved, ending: :called_off, moved_at: tx.now })
+  }
+
   game = access.game(db, id)
   if access.call_off_refusal(game, tx.user_id, tx.role) is some(reason) {
     fail calls.forbidden(reason)

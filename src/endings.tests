@@ -23,6 +23,16 @@ test "a player can resign on either turn, and the game is then over" {
   })
 }
 
+test "either player can resign as late as the last turn, and loses whoever is richer" {
+  play(() => {
+    (ann, bo, id) = new_game()
+    make_moves(ann, bo, id, whole_game.words().list()[..23].join(" "))
+    (player, side) = each((copy ann, Side.west), (bo, Side.east))
+    player.send(Server.endings.resign(id))
+    expect ann.send(Server.games.one(id)).status.winner() == side.other()
+  })
+}
+
 test "a player can decline a game until they've moved in it" {
   play(() => {
     (ann, bo, id) = new_game()

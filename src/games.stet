@@ -3,6 +3,7 @@ import calls
 import server/backend { Tx, User }
 import ../share/grid { Side }
 import ../share/position { Move, mover }
+import ../share/rulebook
 import ../share/status { Status }
 import ./access
 import ./account
@@ -54,6 +55,22 @@ export query one(user: User, db: State, id: Text) -> ShownGame {
 
 // `turn` is how many moves the player had seen when they chose this one.
 export mutation make_move(edit db: State, edit tx: Tx, id: Text, turn: Int, move: Move) {
+  spec found = (old db).games.row(id)
+
+  // The store's rules would all hold if every move were refused, so this claims just when one is
+  // accepted, and that it's the move which is saved.
+  claim succeeds
+    == (found is some(saved)
+      and saved.is_going()
+      and turn == saved.moves.size
+      and tx.user_id == (if turn % 2 == 0 { saved.west_id } else { saved.east_id })
+      and rulebook.allows(saved.moves, move))
+  claim if succeeds and found is some(saved) {
+    db.games.row(id) is some(next)
+      and next.moves == saved.moves + [move]
+      and db.has_only_saved(old db, id, Game { ..saved, moves: next.moves, moved_at: tx.now })
+  }
+
   var game = access.own_game(db, tx.user_id, id)
   check_move(db, game, tx.user_id, turn, move)
   game.moves.push(move)
@@ -61,14 +78,12 @@ export mutation make_move(edit db: State, edit tx: Tx, id: Text, turn: Int, move
   db.games.put(id, game)
 }
 
-// The store's rules would all hold if every move were refused, so this claims just when one is
-// accepted.
 fn check_move(db: State, game: Game, user_id: Str, turn: Int, move: Move) {
   claim succeeds
     == (not game.is_over()
       and turn == game.moves.size
       and user_id == (if turn % 2 == 0 { game.west_id } else { game.east_id })
-      and game.position().foul(move) is none)
+      and rulebook.allows(game.moves, move))
 
   if game.is_over() { fail calls.invalid("This game is over.") }
   if turn != game.moves.size {

@@ -63,6 +63,13 @@ pub fn Game.status(self) -> Status {
   }
 }
 
+// The claims about mutations use these two, and not the methods that the mutations call.
+pub spec fn Game.is_going(self) -> Bool { @ending is none and @moves.size < 24 }
+
+pub spec fn Game.is_played_by(self, user_id: Str) -> Bool {
+  user_id == @west_id or user_id == @east_id
+}
+
 // How a game should be said to stand, by the rulebook.
 pub spec fn Game.outcome(self) -> Status {
   if @ending is some(:resigned(side)) { return :resigned(side) }

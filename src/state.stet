@@ -131,6 +131,13 @@ pub State is saved_state.Stored {
   }
 }
 
+// Whether this is `before` with that game saved, and no other change.
+pub spec fn State.has_only_saved(self, before: State, id: Text, game: Game) -> Bool {
+  @games.row(id) == some(game)
+    and @games.differs_only_at(before.games, id)
+    and identical(self, State { ..before, games: @games })
+}
+
 // Whether a new game has the players of one that this user has finished, on the other banks.
 fn State.is_rematch_by(self, new_game: Game?, user_id: Str) -> Bool {
   game = new_game else return false
