@@ -37,14 +37,47 @@ export mutation pair(
   west_id: Text,
   east_id: Text,
 ) -> Text {
+  claim succeeds == (west_id != east_id and may_meet(old db, old tx, west_id, east_id))
+  claim if succeeds {
+    db.games.row(result) == some(Game { west_id, east_id, moved_at: tx.now })
+      and not (old db).games.has(result)
+      and db.games.differs_only_at((old db).games, result)
+  }
+
+  // Their requests for a game end, and nobody else's does.
+  claim if succeeds {
+    every id: Text {
+      db.requests.row(id)
+        == (if id == west_id or id == east_id { none } else { (old db).requests.row(id) })
+    }
+  }
+
   if west_id == east_id { fail calls.invalid("Choose two different people.") }
   db.requests.remove(west_id)
   db.requests.remove(east_id)
   begin(edit db, edit tx, Game { west_id, east_id, moved_at: tx.now })
 }
 
+// Whether two people can both sign in, and have no game going with each other.
+pub spec fn may_meet(db: State, tx: Tx, one_id: Text, other_id: Text) -> Bool {
+  can_sign_in(tx, one_id) and can_sign_in(tx, other_id) and every id: Text {
+    if db.games.row(id) is some(game) and game.is_going() {
+      not (game.is_played_by(one_id) and game.is_played_by(other_id))
+    }
+  }
+}
+
+spec fn can_sign_in(tx: Tx, id: Text) -> Bool {
+  tx.members.get(id) is some(member) and not member.invited and not member.disabled
+}
+
 // Saves a new game, and returns its id.
 pub fn begin(edit db: State, edit tx: Tx, game: Game) -> Text {
+  claim succeeds == may_meet(old db, old tx, game.west_id, game.east_id)
+  claim if succeeds {
+    not (old db).games.has(result) and db.has_only_saved(old db, result, game)
+  }
+
   check_can_play(db, tx, game.west_id)
   check_can_play(db, tx, game.east_id)
   if db.games.find(it => it.pair_in_play, game.pair()) is not none {

@@ -11,6 +11,32 @@ export query of(_user: User, db: State, id: Text) -> Text? { access.rematch_id(d
 
 // Returns the new game's id. If both players ask, they get the same game.
 export mutation start(edit db: State, edit tx: Tx, id: Text) -> Text {
+  spec found = (old db).games.row(id)
+  spec has_rematch = any other: Text { (old db).games.row(other)?.rematch_of == some(id) }
+
+  // Either player can start one, whether the game was won, drawn or resigned.
+  claim succeeds
+    == (found is some(game)
+      and game.is_played_by(tx.user_id)
+      and (has_rematch
+        or (not game.is_going()
+          and game.ending != some(:called_off)
+          and pairing.may_meet(old db, old tx, game.east_id, game.west_id))))
+
+  // A game has one rematch at most, which swaps the banks.
+  claim if succeeds and has_rematch {
+    identical(db, old db) and db.games.row(result)?.rematch_of == some(id)
+  }
+
+  claim if succeeds and not has_rematch and found is some(game) {
+    not (old db).games.has(result) and db.has_only_saved(old db, result, Game {
+      west_id: game.east_id,
+      east_id: game.west_id,
+      rematch_of: id,
+      moved_at: tx.now,
+    })
+  }
+
   last = access.own_game(db, tx.user_id, id)
   if access.rematch_id(db, id) is some(started) { return started }
   if not last.has_result() {

@@ -1,12 +1,13 @@
 import calls { Seen }
 import tasks
 import server/scenarios
+import ../share/position { drawn_game, whole_game }
 import ./account { joined, signed_in }
 import ./main { play }
 import ./pairing { new_game, paired }
 import ./people { id_of }
 import ./endings
-import ./games
+import ./games { make_moves }
 
 with scenarios
 
@@ -21,6 +22,16 @@ test "if both players ask for a rematch at once, they get one game, with the ban
     )
     rematch = ann.send(Server.games.one(ids[0]))
     expect ids[0] == ids[1] and (rematch.west, rematch.east) == ("Bo", "Ann")
+  })
+}
+
+test "either player can start a rematch of a game that was won or drawn" {
+  play(() => {
+    (ann, bo, id) = new_game()
+    make_moves(ann, bo, id, each(whole_game, drawn_game))
+    player = each(ann, bo)
+    rematch = player.send(Server.games.one(player.send(Server.rematches.start(id))))
+    expect (rematch.west, rematch.east) == ("Bo", "Ann") and rematch.moves.is_empty()
   })
 }
 
