@@ -15,6 +15,13 @@ const most_notes = 500
 
 // The oldest comes first.
 export query list(user: User, db: State, game_id: Text) -> List<Note> {
+  claim succeeds == (db.games.row(game_id) is some(game) and game.is_played_by(user.id))
+
+  // The refusal is only about the game, so it can't tell anyone about its notes.
+  claim if access.own_game(db, user.id, game_id) fails refusal {
+    fails calls.CallError(e) and identical(e, refusal)
+  }
+
   var found = List<Note>()
   for number, note in access.notes(db, user.id, game_id) {
     found.push(Note { number, author: note.author, text: note.text, sent_at: note.sent_at })
@@ -24,6 +31,19 @@ export query list(user: User, db: State, game_id: Text) -> List<Note> {
 }
 
 export mutation send(edit db: State, edit tx: Tx, game_id: Text, text: NoteText) {
+  spec found = (old db).games.row(game_id)
+  spec sent = (old db).notes.count_in(:under(game_id))
+
+  // It doesn't matter whose turn it is, or whether the game is over.
+  claim succeeds == (found is some(game) and game.is_played_by(tx.user_id) and sent < 500)
+  claim if succeeds and found is some(game) {
+    spec side = if tx.user_id == game.west_id { Side.west } else { Side.east }
+    db.notes.row((game_id, sent))
+        == some(Private(game_id, state.Note { author: side, text, sent_at: tx.now }))
+      and db.notes.differs_only_at((old db).notes, (game_id, sent))
+      and identical(db, State { ..old db, notes: db.notes })
+  }
+
   author = access.own_side(db, tx.user_id, game_id)
   number = db.notes.count_under(game_id)
   if number >= most_notes { fail calls.invalid("This game has no room for more notes.") }

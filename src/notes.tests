@@ -1,7 +1,12 @@
+import calls { Seen }
 import test_tabs { css }
 import server/scenarios { anonymous, becomes_true }
 import server/two_worlds
+import ../share/position { whole_game }
+import ../share/status { Status }
 import ./account { joined, signed_in }
+import ./endings
+import ./games { make_moves }
 import ./main { play }
 import ./pairing { new_game, paired }
 import ./reset { use_reset_links }
@@ -26,6 +31,23 @@ test "two players pass notes, which stay with their own game" with test_tabs {
     west.type("Your note", each(" ".repeat(3), "x".repeat(301)))
     west.click("Send the note")
     expect west.is_visible("Write a note of up to 300 characters.")
+  })
+}
+
+test "both players can still send notes once their game is over, however it ended" {
+  play(() => {
+    (ann, bo, id) = new_game()
+    match each(Status.won(:west), Status.resigned(:west), Status.called_off) {
+      :won(_) => make_moves(ann, bo, id, whole_game)
+      :resigned(_) => ann.send(Server.endings.resign(id))
+      else => ann.send(Server.endings.call_off(id, Seen.of(0)))
+    }
+
+    longest = "é".repeat(300)
+    ann.send(Server.notes.send(id, "Well played"))
+    bo.send(Server.notes.send(id, longest))
+    expect ann.send(Server.notes.list(id)).map(note => (note.author, note.text))
+      == [(:west, "Well played"), (:east, longest)]
   })
 }
 
