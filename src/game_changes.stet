@@ -2,12 +2,15 @@
 // none for a game that didn't exist before it, or doesn't after.
 import ./saved_game { Game }
 
-// No game is removed or given other players, and one that's over is left as it is.
+// No game is removed or given other players, and one that's over is left as it is. A rematch stays
+// tied to the game before it, which could otherwise have a second.
 pub fn keeps_record(was: Game?, now: Game?) -> Bool {
   before = was else return true
   after = now else return false
   if before.is_over() { return after == before }
-  after.west_id == before.west_id and after.east_id == before.east_id
+  after.west_id == before.west_id
+    and after.east_id == before.east_id
+    and after.rematch_of == before.rematch_of
 }
 
 // A game begins with no moves. It gains one at a time, which is legal, and is made by the player

@@ -77,7 +77,8 @@ pub State is saved_state.Stored {
     is_host = tx.role >= Role.host.rank()
 
     only_own_name = names.all_changes(before.names, (member_id, _, _) => member_id == tx.user_id)
-    tx.guard_rule("only a host can set someone else's name", only_own_name or is_host)
+    kept_names = tx.keeps_rule("only a host can set someone else's name", only_own_name or is_host)
+    proved require kept_names
 
     hosts_pair = games.all_changes(before.games, (_, was, now) => {
       was is not none or is_host or before.is_rematch_by(now, tx.user_id)
@@ -99,6 +100,11 @@ pub State is saved_state.Stored {
       games.all_changes(before.games, (_, was, now) => ends_fairly(was, now, tx.user_id, is_host))
     kept_fair_ends = tx.keeps_rule("nobody escapes a game, or resigns for another", fair_ends)
     proved require kept_fair_ends
+
+    // The index of pairs checks this on each save. The proof doesn't rely on its being right.
+    if not tx.skips_proof {
+      proved require if before.are_pairings_sound() { after.are_pairings_sound() }
+    }
 
     own_requests = requests.all_changes(before.requests, (id, _, now) => {
       id == tx.user_id or (is_host and now is none)
@@ -130,6 +136,21 @@ pub State is saved_state.Stored {
     proved require kept_are_legal
   }
 }
+
+// Nobody plays against themselves, and two people have only one game going at a time.
+spec fn State.are_pairings_sound(self) -> Bool {
+  every id: Text {
+    if @games.row(id) is some(game) and game.is_going() {
+      game.west_id != game.east_id and every other_id: Text {
+        if other_id != id and @games.row(other_id) is some(other) and other.is_going() {
+          not (other.is_played_by(game.west_id) and other.is_played_by(game.east_id))
+        }
+      }
+    }
+  }
+}
+
+pub proof fn a_new_state_has_sound_pairings() { claim State {}.are_pairings_sound() }
 
 // Whether this is `before` with that game saved, and no other change.
 pub spec fn State.has_only_saved(self, before: State, id: Text, game: Game) -> Bool {

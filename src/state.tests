@@ -41,6 +41,7 @@ test "only a host pairs people, but for a rematch" {
   expect may_add_rematch(each("ann", "di"), "over", game_of("di", "ann"))
   expect not may_add_rematch("bo", "over", game_of("di", "ann"))
   expect not may_add_rematch("ann", "over", each(game_of("ann", "di"), game_of("cy", "ann")))
+  expect not may_add_rematch("ann", "over", game_of("di", "cy"))
   expect not may_add_rematch("ann", "off", game_of("ed", "ann"))
   expect not may_add_rematch("ann", "none", game_of("di", "ann"))
 }
@@ -53,6 +54,10 @@ test "a game keeps its players, and its result" {
   expect not is_allowed("ann", host, current => current.games.remove(each("1", "over")))
   swapped = each(game_of("bo", "ann", "A1 3<"), game_of("ann", "cy", "A1 3<"))
   expect not is_allowed("ann", host, current => current.games.put("1", swapped))
+  relinked = Game { ..game_of("ann", "bo", "A1 3<"), rematch_of: "over" }
+  expect not is_allowed("ann", host, current => current.games.put("1", relinked))
+  reopened = game_of("ann", "ed")
+  expect not is_allowed("ann", host, current => current.games.put("off", reopened))
   redated = Game { ..game_of("ann", "di", whole_game), moved_at: Moment.epoch() + 1h }
   expect not is_allowed("ann", host, current => current.games.put("over", redated))
 }
@@ -64,6 +69,8 @@ fn may_save_moves(user_id: Str, script: Str) -> Bool {
 test "each move is legal, and made in turn" {
   expect may_save_moves("ann", "A1 3< A2")
   expect not may_save_moves(each("bo", "hal"), "A1 3< A2")
+  (opened, answered) = (game_of("ann", "bo", "A1"), game_of("ann", "bo", "A1 D1"))
+  expect moves_fairly(opened, answered, "bo") and not moves_fairly(opened, answered, "ann")
   expect not may_save_moves("ann", each("A1 3< 3>", "A1 3< A2 D1", "A1", "B1 3<", "B1 3< A2"))
   expect not is_allowed("cy", host, current => current.games.put("2", game_of("cy", "bo", "A1")))
 }
@@ -82,6 +89,16 @@ test "nobody escapes a game, or resigns for another" {
 
   forfeited = Game { ..game_of("hal", "cy"), ending: :resigned(:east) }
   expect not is_allowed("hal", host, current => current.games.put("2", forfeited))
+}
+
+fn may_decline(user_id: Str, script: Str) -> Bool {
+  game = game_of("ann", "bo", script)
+  ends_fairly(game, Game { ..game, ending: :called_off }, user_id, is_host: true)
+}
+
+test "a player can decline until their own first move, even if they're a host" {
+  expect may_decline("ann", "") and not may_decline("ann", "A1")
+  expect may_decline("bo", each("", "A1")) and not may_decline("bo", "A1 D1")
 }
 
 test "only a game's players write notes, as themselves, and none is changed" {
