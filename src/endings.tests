@@ -5,7 +5,7 @@ import ../share/grid { Side }
 import ../share/position { whole_game }
 import ./account { joined, signed_in }
 import ./games { make_moves, moving }
-import ./main { play }
+import ./main { play, play_without_page }
 import ./pairing { new_game, paired }
 
 with scenarios
@@ -64,7 +64,7 @@ test "a host can call off a stalled game, but not their own, a lively one or a f
 }
 
 test "if both players resign at once, just one of them loses" {
-  play(() => {
+  play_without_page(() => {
     (ann, bo, id) = new_game()
     players = [copy ann, bo]
     replies = simulate(only: [], () => {

@@ -3,7 +3,7 @@ import tasks
 import server/scenarios { TestClient, anonymous, kill, start }
 import ../share/position { move_of, moves_of, whole_game }
 import ./account { joined, signed_in }
-import ./main { play }
+import ./main { play, play_without_page }
 import ./pairing { new_game, paired }
 
 // Has two players take turns to make these moves, from wherever their game has got to.
@@ -67,7 +67,7 @@ test "others can watch but can't move, and a visitor can't even watch" with scen
 }
 
 test "of three moves that a player sends at once, one is made" with scenarios {
-  play(() => {
+  play_without_page(() => {
     (ann, _, id) = new_game()
     words = ["A1", "A2", "3>"]
     replies =

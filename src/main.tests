@@ -2,8 +2,15 @@
 import server/scenarios
 import ./account { joined }  // so that stet eval has it
 
-// Starts the server and runs a scene. Put any settings that the server needs here, as in "LIMIT=5".
-pub fn play(scene: fn()) {
+// Starts the server and runs a scene.
+pub fn play(scene: fn()) { play_on(main, scene) }
+
+// The same, but the server has no page to load. That's most of what a short scene costs, so a race
+// is tried in many more orders.
+pub fn play_without_page(scene: fn()) { play_on(serve_without_page, scene) }
+
+// Put any settings that the server needs here, as in "LIMIT=5".
+fn play_on(server: concurrent fn() -> u8, scene: fn()) {
   settings: [Str] = [
     "ADMIN_EMAIL=admin@example.com",
     "ADMIN_PASSWORD=a-password",
@@ -12,5 +19,18 @@ pub fn play(scene: fn()) {
     "SITE_URL=https://app.example",
   ]
 
-  scenarios.run(main, settings: settings, scene)
+  scenarios.run(server, settings: settings, scene)
+}
+
+fn serve_without_page() -> u8 {
+  {
+    with saved_state.Store = database.open(state.store_options) {
+      people.add_first_admin()
+      cores.each(config.core_count(scenarios.port), _ => {
+        http.serve("127.0.0.1", scenarios.port, routes.config(), routes.identify, backend.error_response, store: database.upkeep(), router => routes.add(edit router))
+      })
+    }
+  } catch e { panic("the server stopped: {e}") }
+
+  0
 }

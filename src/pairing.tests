@@ -1,7 +1,7 @@
 import tasks
 import server/scenarios { TestClient }
 import ./account { joined, signed_in }
-import ./main { play }
+import ./main { play, play_without_page }
 import ./people { id_of, invited }
 
 // Has the admin pair two people who have joined, and returns their game's id.
@@ -49,10 +49,12 @@ test "two people have one game going at a time, whichever bank each is on" with 
 }
 
 test "when two hosts pair the same people at once, one game begins" with scenarios {
-  play(() => {
-    ((_, ann), (_, bo)) = (invited("Ann"), invited("Bo"))
-    hosts = [signed_in("admin"), invited("Hal", :host).0]
-    pairings = [Server.pairing.pair(ann, bo), Server.pairing.pair(bo, ann)]
+  play_without_page(() => {
+    // They pair each other, since each account that's made leaves time for fewer orders.
+    (admin, (hal, hal_id)) = (signed_in("admin"), invited("Hal", :host))
+    admin_id = id_of(admin, "admin")
+    hosts = [admin, hal]
+    pairings = [Server.pairing.pair(admin_id, hal_id), Server.pairing.pair(hal_id, admin_id)]
     simulate(only: [], () => {
       replies = tasks.map_index(2, i => hosts[i].post_call(pairings[i]))
       expect replies.count(reply => reply.status() == 200) == 1

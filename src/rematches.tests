@@ -3,7 +3,7 @@ import tasks
 import server/scenarios
 import ../share/position { drawn_game, whole_game }
 import ./account { joined, signed_in }
-import ./main { play }
+import ./main { play, play_without_page }
 import ./pairing { new_game, paired }
 import ./people { id_of }
 import ./endings
@@ -12,7 +12,7 @@ import ./games { make_moves }
 with scenarios
 
 test "if both players ask for a rematch at once, they get one game, with the banks swapped" {
-  play(() => {
+  play_without_page(() => {
     (ann, bo, id) = new_game()
     ann.send(Server.endings.resign(id))
     players = [copy ann, bo]
