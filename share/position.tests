@@ -85,3 +85,13 @@ test "any game goes on for twelve rounds" (choices: [u8; 24]) {
 
   expect position.is_over()
 }
+
+test "the moves that are offered are just the legal ones" (choices: [u8; 24], move: Move) {
+  var position = Position()
+  for choice in choices {
+    moves = position.legal_moves()
+    expect moves.count(offered => offered == move)
+      == (if position.foul(move) is none { 1 } else { 0 })
+    position = position.after(moves[Int(choice) % moves.size])
+  }
+}

@@ -25,19 +25,10 @@ export mutation resign(edit db: State, edit tx: Tx, id: Text) {
 export mutation call_off(edit db: State, edit tx: Tx, id: Text, turn: Seen<Int>) {
   spec found = (old db).games.row(id)
 
-  // A player can decline until their first move, and a host can call off other people's games.
   claim succeeds
     == (found is some(saved)
-      and saved.is_going()
-      and turn.value == saved.moves.size
-      and (if tx.user_id == saved.west_id {
-        saved.moves.size == 0
-      } else if tx.user_id == saved.east_id {
-        saved.moves.size <= 1
-      } else {
-        tx.role >= Role.host.rank()
-      }))
-
+      and saved.may_be_called_off_by(tx.user_id, tx.role >= Role.host.rank())
+      and turn.value == saved.moves.size)
   claim if succeeds and found is some(saved) {
     db.has_only_saved(old db, id, Game { ..saved, ending: :called_off, moved_at: tx.now })
   }

@@ -7,6 +7,7 @@ import ../share/rulebook
 import ../share/status { Status }
 import ./access
 import ./account
+import ./roles { Role }
 import ./saved_game { Game }
 import ./state { State }
 
@@ -38,6 +39,12 @@ pub fn all_shown(db: State, user_id: Str, found: [(Text, Game)]) -> List<ShownGa
 }
 
 export query may_call_off(user: User, db: State, id: Text) -> Bool {
+  // The page offers the button just when pressing it would work.
+  claim succeeds == db.games.has(id)
+  claim if succeeds {
+    db.games.row(id) is some(saved) and result == saved.may_be_called_off_by(user.id, user.role >= Role.host.rank())
+  }
+
   game = access.game(db, id)
   not game.is_over() and access.call_off_refusal(game, user.id, user.role) is none
 }
@@ -48,6 +55,8 @@ export query one(user: User, db: State, id: Text) -> ShownGame {
     db.games.row(id) is some(game)
       and result.moves == game.moves
       and result.status == game.outcome()
+      and (result.my_side == some(:west)) == (user.id == game.west_id)
+      and (result.my_side == some(:east)) == (user.id == game.east_id)
   }
 
   shown(db, user.id, id, access.game(db, id))

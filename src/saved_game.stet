@@ -63,11 +63,18 @@ pub fn Game.status(self) -> Status {
   }
 }
 
-// The claims about mutations use these two, and not the methods that the mutations call.
+// The claims about mutations use these three, and not the methods that the mutations call.
 pub spec fn Game.is_going(self) -> Bool { @ending is none and @moves.size < 24 }
 
 pub spec fn Game.is_played_by(self, user_id: Str) -> Bool {
   user_id == @west_id or user_id == @east_id
+}
+
+// A player can decline until their first move, and a host can call off other people's games.
+pub spec fn Game.may_be_called_off_by(self, user_id: Str, is_host: Bool) -> Bool {
+  if not @is_going() { return false }
+  if user_id == @west_id { return @moves.size == 0 }
+  if user_id == @east_id { @moves.size <= 1 } else { is_host }
 }
 
 // How a game should be said to stand, by the rulebook.

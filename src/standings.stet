@@ -38,6 +38,14 @@ export query list(user: User, db: State) -> List<Standing> {
 }
 
 fn Standing.add(edit self, game: Game, side: Side) {
+  spec outcome = game.outcome()
+  spec has_won = outcome == :won(side) or outcome == :resigned(side.other())
+  spec has_lost = outcome == :won(side.other()) or outcome == :resigned(side)
+  claim @won == old @won + (if has_won { 1 } else { 0 })
+  claim @lost == old @lost + (if has_lost { 1 } else { 0 })
+  claim @drawn == old @drawn + (if has_won or has_lost { 0 } else { 1 })
+  claim @points == 2 * @won + @drawn
+
   match game.status().winner() {
     none => @drawn += 1
     some(winner) => if winner == side { @won += 1 } else { @lost += 1 }

@@ -1,16 +1,17 @@
 import calls { Seen }
 import test_tabs { css }
+import server/backend { fake_user }
 import server/scenarios
-import ../share/position { drawn_game, whole_game }
+import ../share/position { drawn_game, moves_of, whole_game }
 import ./account { joined }
 import ./endings
 import ./games { make_moves }
 import ./main { play }
 import ./pairing { new_game, paired }
+import ./saved_game { Ending }
 
-with scenarios, test_tabs
-
-test "the standings count wins, draws and resignations, and no other game" {
+test "the standings count wins, draws and resignations, and no other game"
+    with scenarios, test_tabs {
   play(() => {
     ((ann, bo, first), cy, di, _) = (new_game(), joined("Cy"), joined("Di"), joined("Ed"))
     tab = bo.open_tab("/standings")
@@ -30,4 +31,61 @@ test "the standings count wins, draws and resignations, and no other game" {
       == ["1 4 2 0 0 162", "2 1 0 1 1 225", "2 1 0 1 0 225", "4 0 0 0 1 3"]
     expect tab.texts(css(".player:has(.badge) .name")) == ["Bo"]
   })
+}
+
+type Player = ann | bo | cy | di
+type Course = won_by_west | drawn | west_resigned | east_resigned | called_off | going
+data Meeting { west: Player, east: Player, course: Course } where west != east
+
+fn Meeting.game(self) -> Game {
+  (script, ending): (Str, Ending?) = match @course {
+    :won_by_west => (whole_game, none)
+    :drawn => (drawn_game, none)
+    :west_resigned => ("A1 5<", some(:resigned(:west)))
+    :east_resigned => ("B1 1<", some(:resigned(:east)))
+    :called_off => ("A1 D1", some(:called_off))
+    :going => ("A1 D1", none)
+  }
+
+  Game {
+    west_id: @west.name,
+    east_id: @east.name,
+    moves: moves_of(script),
+    ending,
+    moved_at: Moment.epoch(),
+  }
+}
+
+// The points and the coins that each side ends with, worked out by hand.
+table score(course: Course, side: Side) -> (Int, Int)? {
+  :won_by_west          | :west => (2, 162)
+  :won_by_west          | :east => (0, 153)
+  :drawn                | _     => (1, 225)
+  :west_resigned        | :west => (0, 3)
+  :west_resigned        | :east => (2, 0)
+  :east_resigned        | :west => (2, 1)
+  :east_resigned        | :east => (0, 2)
+  :called_off or :going | _     => none
+}
+
+fn scores_of(player: Player, meetings: [Meeting]) -> List<(Int, Int)> {
+  meetings.filter(it => it.west == player).filter_map(it => score(it.course, :west))
+    + meetings.filter(it => it.east == player).filter_map(it => score(it.course, :east))
+}
+
+test "the standings agree with a plain count of any games" (meetings: List<Meeting>) {
+  var db = State {}
+  for number, meeting in meetings { db.games.put("{number}", meeting.game()) }
+  rows = list(fake_user("ann"), db)
+  for player in Player.all {
+    scores = scores_of(player, meetings)
+    expect rows.count(it => it.id == player.name) == min(scores.size, 1)
+    row = rows.first_where(it => it.id == player.name) else continue
+    expect [row.lost, row.drawn, row.won] == [0, 1, 2].map(n => scores.count(it => it.0 == n))
+    expect row.points == scores.sum(it => it.0) and row.best == scores.map(it => it.1).max()
+    ahead = Player.all.count(other => scores_of(other, meetings).sum(it => it.0) > row.points)
+    expect row.place == ahead + 1 and row.is_me == (player == :ann)
+  }
+
+  expect rows.map(row => row.place) == rows.map(row => row.place).sorted()
 }
