@@ -1,12 +1,13 @@
 import calls { Seen }
 import server/access_test { Customer }
+import server/request_search
 import server/scenarios { anonymous }
 import server/two_worlds
-import ./account { joined, signed_in }
+import ./account { address_of, joined, signed_in }
 import ./games { make_moves }
 import ./main { play }
 import ./pairing { paired }
-import ./people { invited }
+import ./people { id_of, invited }
 import ./endings
 import ./rematches
 import ./notes
@@ -26,7 +27,28 @@ test "each route keeps users apart" with scenarios {
   ])
 }
 
-// The test above lets a `:shared` route send anything. This one plays a scene twice, changing only
+// The proofs are about calls that return, so this looks for one that panics.
+test "no request breaks a rule or panics" (seed: request_search.Seed) with scenarios {
+  set_time_limit(5m)
+  request_search.run(play, seed, set_up_players, requests: 300)
+}
+
+// Two players and an admin, who between them send each kind of change once.
+fn set_up_players(name: Str) -> Customer {
+  (user, (rival, rival_id), admin) = (joined(name), invited("rival-{name}"), signed_in("admin"))
+  admin.send(Server.people.set_role(rival_id, :host))
+  admin.send(Server.people.invite("new-{name}", address_of("new-{name}"), :player))
+  admin.send(Server.people.withdraw(id_of(admin, "new-{name}")))
+  user.send(Server.endings.call_off(paired(name, "rival-{name}"), Seen.of(0)))
+  resigned = paired("rival-{name}", name)
+  user.send(Server.endings.resign(resigned))
+  id = user.send(Server.rematches.start(resigned))
+  make_moves(user, rival, id, "A1 3<")
+  user.send(Server.notes.send(id, "A note from {name}"))
+  Customer { people: [admin, user, rival] }
+}
+
+// The access test lets a `:shared` route send anything. This one plays a scene twice, changing only
 // a secret, and fails if any route then sends an outsider something different.
 test "only a host can tell what a player's email address is" with scenarios {
   set_time_limit(5m)

@@ -6,7 +6,7 @@ import ./account { joined }  // so that stet eval has it
 pub fn play(scene: fn()) { play_on(main, scene) }
 
 // The same, but the server has no page to load. That's most of what a short scene costs, so a race
-// is tried in many more orders.
+// is tried in many more orders. Its rate limits outlast a restart, so use `play` for a scene with one.
 pub fn play_without_page(scene: fn()) { play_on(serve_without_page, scene) }
 
 // Put any settings that the server needs here, as in "LIMIT=5".

@@ -42,6 +42,36 @@ test "an admin invites someone as a host, demotes them, and disables them"
   })
 }
 
+test "a host can invite a player, withdraw that, and disable and enable one" with scenarios {
+  play(() => {
+    ((hal, _), (_, ann_id)) = (invited("hal", :host), invited("ann"))
+    hal.send(Server.people.invite("cy", "cy@example.com", :player))
+    hal.send(Server.people.withdraw(id_of(hal, "cy")))
+    expect hal.send(Server.people.list()).map(it => it.name).sorted() == ["Admin", "ann", "hal"]
+
+    signing_in = Server.account.sign_in(address_of("ann"), "a-password")
+    hal.send(Server.people.set_disabled(ann_id, true))
+    expect anonymous().send(signing_in) fails _
+    hal.send(Server.people.set_disabled(ann_id, false))
+    expect anonymous().send(signing_in) succeeds
+  })
+}
+
+test "a host can't take over an account by inviting it, or withdraw one that's in use"
+    with scenarios {
+  play(() => {
+    ((hal, _), (_, ann_id), admin) = (invited("hal", :host), invited("ann"), signed_in("admin"))
+    admin.send(Server.people.invite("di", "di@example.com", :admin))
+    everyone = admin.send(Server.people.list())
+    expect hal.send(
+      Server.people.invite("Eve", address_of(each("ann", "admin", "di")), :player)
+    ) fails _
+    expect hal.send(Server.people.withdraw(ann_id)) fails _
+    expect hal.send(Server.people.withdraw(id_of(hal, "di"))) fails _
+    expect admin.send(Server.people.list()) == everyone
+  })
+}
+
 test "a host can't give a role, or change their equals or an admin" with scenarios {
   play(() => {
     ((ann, _), _) = (invited("ann", :host), invited("bo", :host))
