@@ -216,6 +216,7 @@ pub fn replay(moves: [Move]) -> Position? {
 
   var position = Position()
   for turn, move in moves {
+    // The code and the rulebook agree on the moves so far.
     invariant position.follows_from(moves[..turn]) and rulebook.is_game(moves[..turn])
 
     proof keeps_to_the_rulebook(position, moves[..turn + 1])

@@ -13,8 +13,10 @@ pub fn name_of(db: State, user_id: Str) -> Text { db.names.get(user_id) else "" 
 
 pub data Me { name: Text, is_host: Bool }
 
-// Returns none for a visitor.
 export query me(caller: User?, db: State) -> Me? by anyone {
+  // This is the only query that a visitor can call, and it tells them nothing.
+  claim succeeds and (result is none) == (caller is none)
+
   user = try caller
   Me { name: name_of(db, user.id), is_host: access.is_host(user) }
 }

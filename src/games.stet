@@ -42,7 +42,8 @@ export query may_call_off(user: User, db: State, id: Text) -> Bool {
   // The page offers the button just when pressing it would work.
   claim succeeds == db.games.has(id)
   claim if succeeds {
-    db.games.row(id) is some(saved) and result == saved.may_be_called_off_by(user.id, user.role >= Role.host.rank())
+    db.games.row(id) is some(saved)
+      and result == saved.may_be_called_off_by(user.id, user.role >= Role.host.rank())
   }
 
   game = access.game(db, id)

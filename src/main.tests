@@ -6,7 +6,8 @@ import ./account { joined }  // so that stet eval has it
 pub fn play(scene: fn()) { play_on(main, scene) }
 
 // The same, but the server has no page to load. That's most of what a short scene costs, so a race
-// is tried in many more orders. Its rate limits outlast a restart, so use `play` for a scene with one.
+// is tried in many more orders. Its rate limits outlast a restart, so use `play` for a scene with
+// one.
 pub fn play_without_page(scene: fn()) { play_on(serve_without_page, scene) }
 
 // Put any settings that the server needs here, as in "LIMIT=5".
@@ -27,10 +28,20 @@ fn serve_without_page() -> u8 {
     with saved_state.Store = database.open(state.store_options) {
       people.add_first_admin()
       cores.each(config.core_count(scenarios.port), _ => {
-        http.serve("127.0.0.1", scenarios.port, routes.config(), routes.identify, backend.error_response, store: database.upkeep(), router => routes.add(edit router))
+        http.serve(
+          "127.0.0.1",
+          scenarios.port,
+          routes.config(),
+          routes.identify,
+          backend.error_response,
+          store: database.upkeep(),
+          router => routes.add(edit router),
+        )
       })
     }
-  } catch e { panic("the server stopped: {e}") }
+  } catch e {
+    panic("the server stopped: {e}")
+  }
 
   0
 }
