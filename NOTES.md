@@ -38,7 +38,7 @@ The brief is silent on these, so each has an answer for now.
 - A shift can't be reversed on the very next turn, but can be later. A farm that's brought home pays 3 again.
 - A move that's sent from a screen that is out of date is refused.
 - A player can decline a game until they've made their first move in it. That calls it off, and it counts for nobody.
-- A player can resign at any time, and their opponent then wins, whoever is richer.
+- A player can resign at any time, and their opponent then wins, whoever is richer. Until they've moved, the page offers Decline in place of Resign.
 - A rematch swaps the banks. Each game can have one, and a game that was called off has none.
 - Only people who have accepted their invitation and aren't disabled can start a game.
 - A note has up to 300 characters and can't be edited or removed. A game has room for 500, and they can still be sent once it's over.

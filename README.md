@@ -9,29 +9,50 @@ Open http://127.0.0.1:8081, and sign in with those. An admin is also a host. Hav
 NOTES.md has the rules, and what was decided where the brief is silent, such as when a farm is washed away.
 
 ## What's proved
-`stet prove` shows these for every position:
+**The rules of play.** `stet prove` shows these for every position:
 - A move is allowed exactly when the rules allow it. Neighboring rows of the river stay within one column, and no reply to a shift undoes it.
 - Building adds one farm. A shift moves one row by one square, and removes just the farms that it leaves with the river on three sides.
 - A harvest follows each second move and no other. A farm pays its builder 3 at home, and abroad pays its builder 1 and its new country 2. No move takes coins away.
-- There's always a legal move until the twelfth round ends, and then the richer country wins.
+- There's always a legal move until the twelfth round ends.
 
-It shows these for every call that saves something, and the server also checks them on each save:
+**Whole games.** share/rulebook.stet states the rules again, for a list of moves, and calls none of the code.
+- A list of moves is a game exactly when the rulebook says so, and replaying it gives the rulebook's river, farms and coins.
+- Unless a game was ended early, its winner is the country that's richer after its 24 moves, and equal coins are a draw. Nobody loses in any other way than that, or by resigning.
+- Whoever opens a game is sent its saved moves and that result. Each game that's added to the standings counts as a win, a draw or a loss by the same result.
+
+**What's accepted.** Each of these is accepted exactly when NOTES.md says, and then saves what was asked for:
+- A move, a resignation, and declining or calling off a game.
+- A host's pairing, which also ends those two people's requests, and a player's rematch, whether the game was won, drawn or resigned.
+- A note, even once the game is over, and asking for a game or taking that back.
+
+**What's never saved.** These hold for every call that saves something, including one that's added later. The server also checks them on each save.
 - Moves are added one at a time, are legal, and are made by the player whose turn it is.
 - No game is removed or given other players, and one that's over never changes.
 - Only a host starts a game, except for a player's rematch of one that they've finished.
+- Nobody plays against themselves, and no change gives two people a second game while they have one going.
 - Only a player can resign, and only for themselves. A game is only called off by a player who hasn't moved in it, or by a host who isn't playing.
 - Only a game's players write its notes, under their own side, and no note is changed.
+- People only ask for a game for themselves, and only a host can remove someone else's request or set their name.
 
-It also shows that the one function which can read notes for a query only does so for one of that game's players.
+**What's kept private.**
+- The one function that can read notes for a query only does so for one of that game's players.
+- A game's notes make no difference to what anyone else is told by the queries in src/privacy.stet, even an admin, and even in a refusal. That leaves out the lists of accounts, and a player's list of their own game's notes.
+- The one query that a visitor can call tells them nothing.
 
-The proofs are about calls that return, and they trust Stet's store.
+### Where the proofs stop
+- They're about calls that return. A call that panics saves nothing, and no proof rules that out for a request, though replaying moves never panics.
+- They trust Stet's store, and its sign-in to say who is calling and in what role.
+- They begin at a query or a mutation, and end at its result. Nothing about the page is proved, though it plays by the same proved rules.
+- They don't cover rows that another release saved. A release checks that each of those games can be replayed, and won't start otherwise.
 
 ## What's only tested
-- That a saved game's moves are replayed into the right position, and that a move which is accepted is then saved.
-- That queries ask for notes as the right person, and that nobody else can tell a note was sent.
-- That two people have one game going at most, which the store checks on each save.
-- Lost replies, screens that are out of date, two people acting at once, crashes and restarts.
-- The lists, the standings, accounts, the computer's play, and all that the page shows.
+- That a visitor can only load the page, sign in, join or reset a password, and that a player can't use a host's routes. Those tests ask the server for its routes, so they cover new ones.
+- That a visitor can't tell a player's name or that a game was played, that only a host can tell an email address, and that no route at all, even one that saves, tells an outsider that a note was sent.
+- That players get their notes back in order, and that a note has up to 300 characters, which is checked on every call.
+- That no request panics, by a search of generated ones.
+- Several people acting at once: four races in a few dozen orders each, and some 200 generated ones that are compared with a plain model. Also lost replies, crashes and restarts.
+- Which games the standings count, and their places and best scores, against a plain count.
+- The other lists, accounts and roles, the computer's play, and all that the page shows.
 
 ## Where things are
 - share/ has the rules of play, which the server and the page both use. Start at share/position.stet.
