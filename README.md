@@ -46,11 +46,11 @@ NOTES.md has the rules, and what was decided where the brief is silent, such as 
 - They don't cover rows that another release saved. A release checks that each of those games can be replayed, and won't start otherwise.
 
 ## What's only tested
-- That a visitor can only load the page, sign in, join or reset a password, and that a player can't use a host's routes. Those tests ask the server for its routes, so they cover new ones.
+- That a visitor can only load the page, sign in, join or reset a password. That test asks the server for its routes, so it covers new ones. Another lists the routes that a player is refused.
 - That a visitor can't tell a player's name or that a game was played, that only a host can tell an email address, and that no route at all, even one that saves, tells an outsider that a note was sent.
 - That players get their notes back in order, and that a note has up to 300 characters, which is checked on every call.
 - That no request panics, by a search of generated ones.
-- Several people acting at once: four races in a few dozen orders each, and some 200 generated ones that are compared with a plain model. Also lost replies, crashes and restarts.
+- Several people acting at once: four races in two or three dozen orders each, and some 200 generated ones that are compared with a plain model. Also lost replies, crashes and restarts.
 - Which games the standings count, and their places and best scores, against a plain count.
 - The other lists, accounts and roles, the computer's play, and all that the page shows.
 
