@@ -37,14 +37,14 @@ pub view Shell(children: view()) in Layout {
     <header>
       <a class="brand" href="/"><Icon name={icons.waves}/>"The River Is the Border"</a>
       <nav>
-        if @me is not none { <NavLink section="" icon={icons.map}>"Games"</NavLink> }
-        <NavLink section="practice" icon={icons.sprout}>"Practice"</NavLink>
-        <NavLink section="rules" icon={icons.book_open}>"Rules"</NavLink>
+        if @me is not none { <NavLink href="/" icon={icons.map}>"Games"</NavLink> }
+        <NavLink href="/practice" icon={icons.sprout}>"Practice"</NavLink>
+        <NavLink href="/rules" icon={icons.book_open}>"Rules"</NavLink>
         if @me is not none {
-          <NavLink section="standings" icon={icons.trophy}>"Standings"</NavLink>
+          <NavLink href="/standings" icon={icons.trophy}>"Standings"</NavLink>
         }
         if @me?.is_host == true {
-          <NavLink section="host" icon={icons.handshake}>"Pair"</NavLink>
+          <NavLink href="/host" icon={icons.handshake}>"Pair"</NavLink>
         }
       </nav>
       if @me is some(me) {
@@ -57,8 +57,8 @@ pub view Shell(children: view()) in Layout {
   </div>
 }
 
-view NavLink(section: Str, icon: icons.Drawing, children: view()) {
-  <a href="/{section}" aria-current={if (router.segments().first() else "") == section { "page" }}>
+view NavLink(href: Href, icon: icons.Drawing, children: view()) {
+  <a href={href} aria-current={if "{href}" == "/{router.segments().join("/")}" { "page" }}>
     <Icon name={icon}/>
     children()
   </a>
