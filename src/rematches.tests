@@ -8,6 +8,7 @@ import ./pairing { new_game, paired }
 import ./people { id_of }
 import ./endings
 import ./games { make_moves }
+import ./standings
 
 with scenarios
 
@@ -59,5 +60,19 @@ test "a rematch waits for the pair's other game, and needs an opponent who can s
       and e.message.contains("already have a game")
     host.send(Server.people.set_disabled(id_of(host, "Bo"), true))
     expect ann.send(Server.rematches.start(id)) fails e and e.message.contains("has been disabled")
+  })
+}
+
+test "resigning each rematch at once doesn't hand an idle opponent win after win" {
+  play(() => {
+    (ann, bo, first) = new_game()
+    make_moves(ann, bo, first, drawn_game)
+    var id = first
+    for _ in 0..10 {
+      id = ann.send(Server.rematches.start(id))
+      _ = ann.send(Server.endings.resign(id)) catch _ { break }
+    }
+
+    expect bo.send(Server.standings.list()).map(row => row.won) == [0, 0]
   })
 }
