@@ -1,13 +1,15 @@
 import calls { Seen }
 import tasks
-import server/scenarios
-import ../share/position { drawn_game, whole_game }
+import server/scenarios { TestClient }
+import ../share/grid { Side }
+import ../share/position { drawn_game, position_after, whole_game }
 import ./account { joined, signed_in }
 import ./main { play, play_without_page }
 import ./pairing { new_game, paired }
 import ./people { id_of }
 import ./endings
 import ./games { make_moves }
+import ./lobby
 import ./standings
 
 with scenarios
@@ -74,5 +76,48 @@ test "resigning each rematch at once doesn't hand an idle opponent win after win
     }
 
     expect bo.send(Server.standings.list()).map(row => row.won) == [0, 0]
+  })
+}
+
+type Opening = Int where 0 <= it <= 3  // How many moves were made before the opponent left.
+type Act = move | resign | decline | rematch
+
+// It's no matter if this is refused.
+fn attempt(player: TestClient, act: Act, id: Str) {
+  moves = player.send(Server.games.one(id)).moves
+  _ = match act {
+    :move => {
+      move = position_after(moves).legal_moves().first() else return
+      player.post_call(Server.games.make_move(id, moves.size, move))
+    }
+    :resign => player.post_call(Server.endings.resign(id))
+    :decline => player.post_call(Server.endings.call_off(id, Seen.of(moves.size)))
+    :rematch => player.post_call(Server.rematches.start(id))
+  }
+}
+
+fn game_ids(player: TestClient) -> List<Text> {
+  listed = player.send(Server.lobby.list(100))
+  (listed.going + listed.finished).map(game => game.id)
+}
+
+// One rematch can be opened and resigned, but the opponent then moves first in the next.
+test "whatever a player keeps doing, they add two games at most while their opponent is away" (
+  side: Side,
+  opening: Opening,
+  habit: [Act; 4],
+) {
+  set_time_limit(2m)
+  play_without_page(() => {
+    (ann, bo, first) = new_game()
+    make_moves(ann, bo, first, whole_game.words().list()[..opening].join(" "))
+    player = if side is :west { ann } else { bo }
+    for _ in 0..4 {
+      for act in habit {
+        for id in game_ids(player) { attempt(player, act, id) }
+      }
+    }
+
+    expect game_ids(player).size <= 3
   })
 }
