@@ -15,6 +15,7 @@ The brief is silent on these, so each has an answer for now.
 - A **player** is anyone who has signed in. They can watch every game, see the standings, and ask for a game.
 - A **host** is a player who can also pair people, see email addresses, and invite or disable players. An **admin** is a host who also gives out roles.
 - Only a host pairs two people, though either of the two can start a rematch of a game that they've finished.
+- One player can't keep starting games by themselves: they can add two at most before their opponent has to move.
 - Nobody plays against themselves, and two people have only one game going at a time.
 - Only a game's two players move in it, each on their own turn. Only a player can resign for themselves.
 - Only a game's two players can read or write its notes. Not even an admin can.
@@ -38,7 +39,7 @@ The brief is silent on these, so each has an answer for now.
 - A shift can't be reversed on the very next turn, but can be later. A farm that's brought home pays 3 again.
 - A move that's sent from a screen that is out of date is refused.
 - A player can decline a game until they've made their first move in it. That calls it off, and it counts for nobody.
-- A player can resign at any time, and their opponent then wins, whoever is richer. Until they've moved, the page offers Decline in place of Resign.
+- After their first move, a player can resign on either turn. Their opponent then wins, whoever is richer.
 - A rematch swaps the banks. Each game can have one, and a game that was called off has none.
 - Only people who have accepted their invitation and aren't disabled can start a game.
 - A note has up to 300 characters and can't be edited or removed. A game has room for 500, and they can still be sent once it's over.

@@ -30,7 +30,7 @@ NOTES.md has the rules, and what was decided where the brief is silent, such as 
 - No game is removed or given other players, and one that's over never changes.
 - Only a host starts a game, except for a player's rematch of one that they've finished.
 - Nobody plays against themselves, and no change gives two people a second game while they have one going.
-- Only a player can resign, and only for themselves. A game is only called off by a player who hasn't moved in it, or by a host who isn't playing.
+- Only a player who has moved can resign, and only for themselves. A game is only called off by a player who hasn't moved in it, or by a host who isn't playing.
 - Only a game's players write its notes, under their own side, and no note is changed.
 - People only ask for a game for themselves, and only a host can remove someone else's request or set their name.
 
@@ -49,6 +49,7 @@ NOTES.md has the rules, and what was decided where the brief is silent, such as 
 - That a visitor can only load the page, sign in, join or reset a password. That test asks the server for its routes, so it covers new ones. Another lists the routes that a player is refused.
 - That a visitor can't tell a player's name or that a game was played, that only a host can tell an email address, and that no route at all, even one that saves, tells an outsider that a note was sent.
 - That players get their notes back in order, and that a note has up to 300 characters, which is checked on every call.
+- That a player whose opponent is away can add two games at most, whatever they keep doing.
 - That no request panics, by a search of generated ones.
 - Several people acting at once: four races in two or three dozen orders each, and some 200 generated ones that are compared with a plain model. Also lost replies, crashes and restarts.
 - Which games the standings count, and their places and best scores, against a plain count.

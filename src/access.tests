@@ -41,6 +41,7 @@ fn set_up_players(name: Str) -> Customer {
   admin.send(Server.people.withdraw(id_of(admin, "new-{name}")))
   user.send(Server.endings.call_off(paired(name, "rival-{name}"), Seen.of(0)))
   resigned = paired("rival-{name}", name)
+  make_moves(rival, user, resigned, "A1 D1")
   user.send(Server.endings.resign(resigned))
   id = user.send(Server.rematches.start(resigned))
   make_moves(user, rival, id, "A1 3<")
@@ -85,6 +86,7 @@ fn set_up_users(name: Str) -> Customer {
   leaver.send(Server.notes.send(paired("left-{name}", name), "A note from left-{name}"))
   user.send(Server.endings.call_off(paired(name, "rival-{name}"), Seen.of(0)))
   resigned = paired("rival-{name}", name)
+  make_moves(rival, user, resigned, "A1 D1")
   user.send(Server.endings.resign(resigned))
   id = user.send(Server.rematches.start(resigned))
   make_moves(user, rival, id, "A1 D1")

@@ -10,15 +10,22 @@ import ./state { State }
 export mutation resign(edit db: State, edit tx: Tx, id: Text) {
   spec found = (old db).games.row(id)
 
-  // A player can resign at any time, and their opponent then wins.
-  claim succeeds == (found is some(game) and game.is_going() and game.is_played_by(tx.user_id))
-  claim if succeeds and found is some(game) {
-    spec own_side = if tx.user_id == game.west_id { Side.west } else { Side.east }
-    db.has_only_saved(old db, id, Game { ..game, ending: :resigned(own_side), moved_at: tx.now })
+  // A player who has moved can resign on either turn, and their opponent then wins.
+  claim succeeds == (found is some(saved) and saved.may_be_resigned_by(tx.user_id))
+  claim if succeeds and found is some(saved) {
+    spec own_side = if tx.user_id == saved.west_id { Side.west } else { Side.east }
+    db.has_only_saved(old db, id, Game { ..saved, ending: :resigned(own_side), moved_at: tx.now })
   }
 
   side = access.own_side(db, tx.user_id, id)
-  end(edit db, id, access.game(db, id), :resigned(side), tx.now)
+  game = access.game(db, id)
+
+  // Otherwise they could resign one rematch after another, before their opponent could decline any.
+  if not game.is_over() and not game.has_moved(side) {
+    fail calls.invalid("You haven't moved in this game yet, so decline it instead.")
+  }
+
+  end(edit db, id, game, :resigned(side), tx.now)
 }
 
 // `turn` is how many moves had been made when the game seemed to have stalled.

@@ -15,11 +15,22 @@ fn calling_off(id: Str, turn: Int) -> ExportCall<()> { Server.endings.call_off(i
 test "a player can resign on either turn, and the game is then over" {
   play(() => {
     (ann, bo, id) = new_game()
+    make_moves(ann, bo, id, "A1 D1")
     expect signed_in("admin").send(Server.endings.resign(id)) fails e and e.kind is :forbidden
     bo.send(Server.endings.resign(id))
     expect ann.send(Server.games.one(id)).status == :resigned(:east)
-    expect ann.send(moving(id, 0, "A1")) fails e and e.message == "This game is over."
+    expect ann.send(moving(id, 2, "A2")) fails e and e.message == "This game is over."
     expect ann.send(Server.endings.resign(id)) fails e and e.message == "This game is already over."
+  })
+}
+
+test "a player who hasn't moved can't resign" {
+  play(() => {
+    (ann, bo, id) = new_game()
+    expect ann.send(Server.endings.resign(id)) fails e and e.message.contains("decline it instead")
+    ann.send(moving(id, 0, "A1"))
+    expect bo.send(Server.endings.resign(id)) fails e and e.message.contains("decline it instead")
+    expect ann.send(Server.endings.resign(id)) succeeds
   })
 }
 
@@ -66,6 +77,7 @@ test "a host can call off a stalled game, but not their own, a lively one or a f
 test "if both players resign at once, just one of them loses" {
   play_without_page(() => {
     (ann, bo, id) = new_game()
+    make_moves(ann, bo, id, "A1 D1")
     players = [copy ann, bo]
     replies = simulate(only: [], () => {
       tasks.map_index(2, i => players[i].post_call(Server.endings.resign(id)))

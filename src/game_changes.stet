@@ -27,16 +27,16 @@ pub fn moves_fairly(was: Game?, now: Game?, user_id: Str) -> Bool {
     and before.position().foul(after.moves[turn]) is none
 }
 
-// A player can only resign for themselves, and can't call off a game that they've moved in, even if
-// they're a host. Nobody else can end a game, except that a host can call it off.
+// A player can only call off a game until they've moved in it, even if they're a host, and can only
+// resign after that, for themselves. Nobody else can end a game, but a host can call it off.
 pub fn ends_fairly(was: Game?, now: Game?, user_id: Str, is_host: Bool) -> Bool {
   after = now else return true
   before = was else return after.ending is none
   if after.ending == before.ending { return true }
 
   match after.ending {
-    some(:resigned(:west)) => user_id == after.west_id
-    some(:resigned(:east)) => user_id == after.east_id
+    some(:resigned(:west)) => user_id == after.west_id and after.moves.size >= 1
+    some(:resigned(:east)) => user_id == after.east_id and after.moves.size >= 2
     some(:called_off) if user_id == after.west_id => after.moves.is_empty()
     some(:called_off) if user_id == after.east_id => after.moves.size <= 1
     some(:called_off) => is_host

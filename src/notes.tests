@@ -39,7 +39,10 @@ test "both players can still send notes once their game is over, however it ende
     (ann, bo, id) = new_game()
     match each(Status.won(:west), Status.resigned(:west), Status.called_off) {
       :won(_) => make_moves(ann, bo, id, whole_game)
-      :resigned(_) => ann.send(Server.endings.resign(id))
+      :resigned(_) => {
+        make_moves(ann, bo, id, "A1")
+        ann.send(Server.endings.resign(id))
+      }
       else => ann.send(Server.endings.call_off(id, Seen.of(0)))
     }
 

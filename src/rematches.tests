@@ -8,7 +8,7 @@ import ./main { play, play_without_page }
 import ./pairing { new_game, paired }
 import ./people { id_of }
 import ./endings
-import ./games { make_moves }
+import ./games { make_moves, moving }
 import ./lobby
 import ./standings
 
@@ -17,6 +17,7 @@ with scenarios
 test "if both players ask for a rematch at once, they get one game, with the banks swapped" {
   play_without_page(() => {
     (ann, bo, id) = new_game()
+    ann.send(moving(id, 0, "A1"))
     ann.send(Server.endings.resign(id))
     players = [copy ann, bo]
     ids = simulate(
@@ -42,6 +43,7 @@ test "there's no rematch of a game in play, of one that was called off, or of so
   play(() => {
     (ann, bo, id) = new_game()
     expect ann.send(Server.rematches.start(id)) fails e and e.message.contains("was finished")
+    ann.send(moving(id, 0, "A1"))
     ann.send(Server.endings.resign(id))
     expect joined("Cy").send(Server.rematches.start(id)) fails e and e.kind is :forbidden
 
@@ -56,6 +58,7 @@ test "there's no rematch of a game in play, of one that was called off, or of so
 test "a rematch waits for the pair's other game, and needs an opponent who can sign in" {
   play(() => {
     ((ann, _, id), host) = (new_game(), signed_in("admin"))
+    ann.send(moving(id, 0, "A1"))
     ann.send(Server.endings.resign(id))
     _ = paired("Ann", "Bo")
     expect ann.send(Server.rematches.start(id)) fails e

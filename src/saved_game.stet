@@ -63,11 +63,16 @@ pub fn Game.status(self) -> Status {
   }
 }
 
-// The claims about mutations use these three, and not the methods that the mutations call.
+// The claims about mutations use these four, and not the methods that the mutations call.
 pub spec fn Game.is_going(self) -> Bool { @ending is none and @moves.size < 24 }
 
 pub spec fn Game.is_played_by(self, user_id: Str) -> Bool {
   user_id == @west_id or user_id == @east_id
+}
+
+pub spec fn Game.may_be_resigned_by(self, user_id: Str) -> Bool {
+  @is_going()
+    and ((user_id == @west_id and @moves.size >= 1) or (user_id == @east_id and @moves.size >= 2))
 }
 
 // A player can decline until their first move, and a host can call off other people's games.

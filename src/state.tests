@@ -101,6 +101,16 @@ test "a player can decline until their own first move, even if they're a host" {
   expect may_decline("bo", each("", "A1")) and not may_decline("bo", "A1 D1")
 }
 
+fn may_resign(user_id: Str, side: Side, script: Str) -> Bool {
+  game = game_of("ann", "bo", script)
+  ends_fairly(game, Game { ..game, ending: :resigned(side) }, user_id, is_host: true)
+}
+
+test "a player can only resign once they've moved, even if they're a host" {
+  expect may_resign("ann", :west, "A1") and not may_resign("ann", :west, "")
+  expect may_resign("bo", :east, "A1 D1") and not may_resign("bo", :east, each("", "A1"))
+}
+
 test "only a game's players write notes, as themselves, and none is changed" {
   expect is_allowed("bo", current => current.notes.put(("1", 1), note_in("1", :east)))
   expect not is_allowed(

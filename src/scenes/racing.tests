@@ -38,7 +38,7 @@ fn Model.answer(edit self, person: Person, act: Act) -> Answer {
   has_moved = (person == :ann and @moves >= 1) or (person == :bo and @moves >= 2)
   match act {
     :move(turn) if is_going and turn == @moves and person == mover => @moves += 1
-    :resign if is_going and is_player =>
+    :resign if is_going and has_moved =>
       @ending = some(:resigned(if person == :ann { :west } else { :east }))
     :call_off(turn) if is_going and turn == @moves and not has_moved => @ending = some(:called_off)
     :note if is_player => @notes += 1
