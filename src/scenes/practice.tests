@@ -1,6 +1,7 @@
 // Playing against the computer, as a visitor.
 import test_tabs { BrowserTab, css, open_tab }
 import server/scenarios { wait }
+import ../account { joined, sign_in_by_form }
 import ../main { play }
 
 with scenarios, test_tabs
@@ -19,6 +20,26 @@ test "the computer replies, and the game lasts through a reload" {
     tab.reload()
     wait(2s)
     expect tab.is_visible("Your move") and tab.texts(css(".coins")) == ["1 coin", "2 coins"]
+  })
+}
+
+test "the game lasts through signing in and out" {
+  play(() => {
+    (_, tab) = (joined("Ann"), open_tab("/practice"))
+    make_any_move(tab)
+    wait(2s)
+    tab.click("Play a friend")
+    sign_in_by_form(tab, "Ann", "a-password")
+    tab.click("Practice")
+    expect tab.count(css(".story")) == 2
+
+    make_any_move(tab)
+    wait(2s)
+    moves = tab.texts(css(".story"))
+    tab.click("Your account")
+    tab.click("Sign out")
+    tab.click("Practice")
+    expect moves.size == 4 and tab.texts(css(".story")) == moves
   })
 }
 
