@@ -45,5 +45,5 @@ The brief is silent on these, so each has an answer for now.
 - A note has up to 300 characters and can't be edited or removed. A game has room for 500, and they can still be sent once it's over.
 - A request for a game lasts until a host pairs that person, or they take it back. A host can also pair people who haven't asked.
 - In the standings a win is worth two points and a draw one, and equal points share a place. A resignation is a loss.
-- A practice game is kept in the browser and doesn't count. The player changes banks with each new one.
+- A practice game doesn't count. It's kept in the browser, whoever signs in or out there. The player changes banks with each new one.
 - The first screen offers the six games that other people have moved in most recently.

@@ -16,7 +16,8 @@ data Practice { level: Level = :steady, my_side: Side = :west, moves: List<Move>
 
 Practice is Json
 
-live saved = storage.slot("practice", Practice {})
+// In the usual area, each account would have its own game, which signing out would erase.
+live saved = storage.slot("practice", Practice {}, area: :device)
 
 view PracticeScreen() at "/practice" in Shell {
   live game = @saved.value
