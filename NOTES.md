@@ -46,4 +46,5 @@ The brief is silent on these, so each has an answer for now.
 - A request for a game lasts until a host pairs that person, or they take it back. A host can also pair people who haven't asked.
 - In the standings a win is worth two points and a draw one, and equal points share a place. A resignation is a loss.
 - A practice game doesn't count. It's kept in the browser, whoever signs in or out there. The player changes banks with each new one.
+- The title of a game, or of the first screen, says when it's your move. In a hidden tab that can take a minute, and a phone may stop it.
 - The first screen offers the six games that other people have moved in most recently.

@@ -2,6 +2,7 @@
 import avatar { Avatar }
 import icons { Icon }
 import router
+import tab
 import widgets/dialog
 import widgets/menus
 import widgets/toasts
@@ -31,6 +32,16 @@ pub view Shell(children: view()) in Layout {
     run while @me is not none
 
     await Server.follow_changes()
+  }
+
+  // That rests while the tab is hidden, which is when its title has to say whose move it is.
+  task keep_title_fresh {
+    run while @me is not none and not tab.visible
+
+    loop {
+      await sleep(30s)
+      Server.refresh()
+    }
   }
 
   <div class="shell">
