@@ -37,6 +37,7 @@ The brief is silent on these, so each has an answer for now.
 - The river starts straight down the middle. It can go as far as the edge of the map.
 - The top and bottom rows are never marsh. Marsh dries out when its bend opens, but a farm that was washed away doesn't come back.
 - A shift can't be reversed on the very next turn, but can be later. A farm that's brought home pays 3 again.
+- If a game's players have the same name, or one is called You, Westmark or Eastmere, its sentences call them by their countries.
 - A move that's sent from a screen that is out of date is refused.
 - A player can decline a game until they've made their first move in it. That calls it off, and it counts for nobody.
 - After their first move, a player can resign on either turn. Their opponent then wins, whoever is richer.

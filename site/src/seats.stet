@@ -16,11 +16,18 @@ pub fn Seats.name(self, side: Side) -> Str {
 
 // These two begin a sentence.
 pub fn Seats.who(self, side: Side) -> Text {
-  if @mine == side { "You" } else { @name(side) }
+  if @mine == side { "You" } else { @clear_name(side) }
 }
 
 pub fn Seats.whose(self, side: Side) -> Text {
-  if @mine == side { "Your" } else { "{@name(side)}'s" }
+  if @mine == side { "Your" } else { "{@clear_name(side)}'s" }
+}
+
+// If a player's name could be taken for someone else, the countries' names stand in for both.
+fn Seats.clear_name(self, side: Side) -> Str {
+  words = [@west, @east, "You", Side.west.country, Side.east.country]
+  are_distinct = Set.of(words.map(word => word.trim().lower_ascii())).size == words.size
+  if are_distinct { @name(side) } else { side.country }
 }
 
 pub fn Seats.is_my_move(self, status: Status) -> Bool { status is :to_move(side) and @mine == side }
