@@ -42,6 +42,7 @@ export mutation pair(
     db.games.row(result) == some(Game { west_id, east_id, moved_at: tx.now })
       and not (old db).games.has(result)
       and db.games.differs_only_at((old db).games, result)
+      and identical(db, State { ..old db, games: db.games, requests: db.requests })
   }
 
   // Their requests for a game end, and nobody else's does.

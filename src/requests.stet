@@ -9,6 +9,8 @@ export mutation set_asking(edit db: State, edit tx: Tx, is_asking: Bool) {
   // Asking again doesn't lose them their place in the line.
   spec asked_at = (old db).requests.row((old tx).user_id) else (old tx).now
   claim succeeds and db.requests.row(tx.user_id) == (if is_asking { some(asked_at) } else { none })
+  claim db.requests.differs_only_at((old db).requests, tx.user_id)
+    and identical(db, State { ..old db, requests: db.requests })
 
   if not is_asking {
     db.requests.remove(tx.user_id)
