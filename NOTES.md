@@ -6,7 +6,12 @@ The brief is silent on these, so each has an answer for now.
 1. **When does a farm change countries, and when is it washed away?** If the river filled a square, it would drown every farm that it reached, and none could ever get to the other bank. So here the river runs *between* squares, and a shift hands one square to the other country, along with any farm on it. A square with the river on three sides is *marsh*, and a farm there is washed away.
 2. **How small is the grid?** It has five rows of four squares. Each country starts with ten squares and has twelve turns, so the river has to come into play. With an odd number of rows, the second player can't force a draw by mirroring the first.
 3. **Who is the host?** It's a role, which an admin gives out. A host may pair themselves too.
-4. **What if a player stops playing?** There's no clock. A host who isn't in the game can call it off, and then nobody wins.
+4. **What if a player stops playing?** There's no clock. A host who isn't in the game can call it off, and then nobody wins. So a player who is about to lose can avoid it by never making their last move. If the only host is the one who is left waiting, their only way out is to resign. The alternative is a clock, or letting a host award the game.
+5. **Is a host trusted in their own games?** For now, yes. A host can disable a player who is beating them, and an admin can make a second account a host and call the game off from that. The alternative is that hosts don't play.
+6. **Should a very short game count?** Any resignation does. So two friends who have been paired once can run up the standings with rematches that last a move or two, and nothing limits how many. The alternative is to count a game only after some rounds, or to limit rematches.
+7. **Should a change of rules rescore old games?** It does, since only the moves are saved. A release that changed what farms pay would change finished games' coins, and perhaps their winners, with no warning. The alternative is to save each game's result, or the rules that it was played by.
+8. **May people use any name?** For now, yes, including someone else's, so the standings can have two Anns. A name can also hold an invisible mark that turns the rest of its sentence backwards. The alternative is to refuse such names.
+9. **Should each player have their own room for notes?** A game's 500 are shared, so one player can use them all and leave the other no reply.
 
 ## Rules that must always hold
 

@@ -20,7 +20,7 @@ NOTES.md has the rules, and what was decided where the brief is silent, such as 
 - Unless a game was ended early, its winner is the country that's richer after its 24 moves, and equal coins are a draw. Nobody loses in any other way than that, or by resigning.
 - Whoever opens a game is sent its saved moves and that result. Each game that's added to the standings counts as a win, a draw or a loss by the same result.
 
-**What's accepted.** Each of these is accepted exactly when NOTES.md says, and then saves what was asked for:
+**What's accepted.** Each of these is accepted exactly when NOTES.md says, and then saves what was asked for and nothing else:
 - A move, a resignation, and declining or calling off a game.
 - A host's pairing, which also ends those two people's requests, and a player's rematch, whether the game was won, drawn or resigned.
 - A note, even once the game is over, and asking for a game or taking that back.
@@ -37,13 +37,13 @@ NOTES.md has the rules, and what was decided where the brief is silent, such as 
 **What's kept private.**
 - The one function that can read notes for a query only does so for one of that game's players.
 - A game's notes make no difference to what anyone else is told by the queries in src/privacy.stet, even an admin, and even in a refusal. That leaves out the lists of accounts, and a player's list of their own game's notes.
-- The one query that a visitor can call tells them nothing.
+- The query that says who is signed in tells a visitor nothing. That it's the only one open to them is tested.
 
 ### Where the proofs stop
 - They're about calls that return. A call that panics saves nothing, and no proof rules that out for a request, though replaying moves never panics.
-- They trust Stet's store, and its sign-in to say who is calling and in what role.
+- They trust Stet's store, and its sign-in to say who is calling and in what role. They're about accounts, so they don't stop a host who plays from using a second one.
 - They begin at a query or a mutation, and end at its result. Nothing about the page is proved, though it plays by the same proved rules.
-- They don't cover rows that another release saved. A release checks that each of those games can be replayed, and won't start otherwise.
+- They don't cover rows that another release saved. A release checks that each of those games can be replayed, and won't start otherwise, which has only been tried by hand. It doesn't check that they have the same winners, so changing what farms pay would rescore them.
 
 ## What's only tested
 - That a visitor can only load the page, sign in, join or reset a password. That test asks the server for its routes, so it covers new ones. Another lists the routes that a player is refused.
@@ -53,6 +53,7 @@ NOTES.md has the rules, and what was decided where the brief is silent, such as 
 - That no request panics, by a search of generated ones.
 - Several people acting at once: four races in two or three dozen orders each, and some 200 generated ones that are compared with a plain model. Also lost replies, crashes and restarts.
 - Which games the standings count, and their places and best scores, against a plain count.
+- That each link on the page leads to a screen that its reader can use.
 - The other lists, accounts and roles, the computer's play, and all that the page shows.
 
 ## Where things are
@@ -69,6 +70,6 @@ For a hosting service, run `stet release --verify --target x86_64-linux-gnu` and
 - HOST=0.0.0.0 serves other machines, and PORT is 8080 by default. HOSTS lists the names that people call it by, separated by commas, such as notes.example.com or a router's nas.lan or nas.fritz.box. The server refuses any other, apart from an address or a local name such as localhost.
 - STET_BEHIND_PROXY=https says that a proxy in front of it handles TLS. With no proxy, as on a local network, set it to `none`. Passwords and cookies then travel unencrypted.
 - DATA is the folder that it saves in, which has to be on a disk that lasts. After the first start, set DATA_THERE=1, so that it won't start empty if that disk is missing. Back it up with `out/backup --from FOLDER --to NEW_FOLDER`, and never with cp.
-- ADMIN_EMAIL and ADMIN_PASSWORD add an admin. Use an address that's yours, since its mail can reset the password. If no admin can sign in, a new address adds another.
+- ADMIN_EMAIL and ADMIN_PASSWORD add an admin. Use an address that's yours, since its mail can reset the password, and that hasn't joined yet, since an existing account isn't promoted. If no admin can sign in, a new address adds another.
 - SMTP is the mail relay's HOST:PORT, and SMTP_LOGIN is user:password@HOST if it needs a login. MAIL_FROM is the sender's address, and SITE_URL is where a mail's links lead.
 - Anyone who can reach the server can join, and then watch games. To admit only those whom a host invites, change share/joining.stet.
