@@ -3,14 +3,8 @@
 ## Open questions for the owner
 The brief is silent on these, so each has an answer for now.
 
-1. **When does a farm change countries, and when is it washed away?** If the river filled a square, it would drown every farm that it reached, and none could ever get to the other bank. So here the river runs *between* squares, and a shift hands one square to the other country, along with any farm on it. A square with the river on three sides is *marsh*, and a farm there is washed away.
-2. **How small is the grid?** It has five rows of four squares. Each country starts with ten squares and has twelve turns, so the river has to come into play. With an odd number of rows, the second player can't force a draw by mirroring the first.
-3. **Who is the host?** It's a role, which an admin gives out. A host may pair themselves too.
 4. **What if a player stops playing?** There's no clock. A host who isn't in the game can call it off, and then nobody wins. So a player who is about to lose can avoid it by never making their last move. If the only host is the one who is left waiting, their only way out is to resign. The alternative is a clock, or letting a host award the game.
-5. **Is a host trusted in their own games?** For now, yes. A host can disable a player who is beating them, and an admin can make a second account a host and call the game off from that. The alternative is that hosts don't play.
-6. **Should a very short game count?** Any resignation does. So two friends who have been paired once can run up the standings with rematches that last a move or two, and nothing limits how many. The alternative is to count a game only after some rounds, or to limit rematches.
-7. **Should a change of rules rescore old games?** It does, since only the moves are saved. A release that changed what farms pay would change finished games' coins, and perhaps their winners, with no warning. The alternative is to save each game's result, or the rules that it was played by.
-8. **May people use any name?** For now, yes, including someone else's, so the standings can have two Anns. A name can also hold an invisible mark that turns the rest of its sentence backwards. The alternative is to refuse such names.
+8. **May people use any name?** A name can hold an invisible mark that turns the rest of its sentence backwards. The alternative is to refuse such names.
 9. **Should each player have their own room for notes?** A game's 500 are shared, so one player can use them all and leave the other no reply.
 
 ## Rules that must always hold
@@ -18,7 +12,8 @@ The brief is silent on these, so each has an answer for now.
 ### Who may see and do what
 - A **visitor** can read how to play and practice against the computer. They see no game and no name.
 - A **player** is anyone who has signed in. They can watch every game, see the standings, and ask for a game.
-- A **host** is a player who can also pair people, see email addresses, and invite or disable players. An **admin** is a host who also gives out roles.
+- A **host** is a player who can also pair people, see email addresses, and invite or disable players. An **admin** is a host who also gives out roles, including a host's.
+- Hosts are trusted, and may play. A host may pair themselves.
 - Only a host pairs two people, though either of the two can start a rematch of a game that they've finished.
 - One player can't keep starting games by themselves: they can add two at most before their opponent has to move.
 - Nobody plays against themselves, and two people have only one game going at a time.
@@ -26,6 +21,8 @@ The brief is silent on these, so each has an answer for now.
 - Only a game's two players can read or write its notes. Not even an admin can.
 
 ### The game
+- The map has five rows of four squares. The river runs *between* squares, so a shift hands one square to the other country, along with any farm on it.
+- A square with the river on three sides is *marsh*, and a farm there is washed away.
 - A turn is one move: build a farm on an empty, dry square of your own side, or shift one row of the river by one square.
 - Nobody may reverse the shift that their opponent just made.
 - Neighboring rows of the river stay within one column of each other.
@@ -34,6 +31,7 @@ The brief is silent on these, so each has an answer for now.
 - Nobody loses coins that they've been paid, and nobody is ever left without a move.
 - The game ends after twelve rounds, and the richer country wins.
 - A move is never taken back or made twice, and a game that's over never changes.
+- A game that's over keeps its coins and its winner, in every later release too.
 - Nobody gets out of a game that they've moved in except by finishing it or resigning, unless a host who isn't playing calls it off.
 
 ## Other rules that a user would notice
@@ -42,7 +40,7 @@ The brief is silent on these, so each has an answer for now.
 - The river starts straight down the middle. It can go as far as the edge of the map.
 - The top and bottom rows are never marsh. Marsh dries out when its bend opens, but a farm that was washed away doesn't come back.
 - A shift can't be reversed on the very next turn, but can be later. A farm that's brought home pays 3 again.
-- If a game's players have the same name, or one is called You, Westmark or Eastmere, its sentences call them by their countries.
+- Two people may share a name. If a game's players do, or one is called You, Westmark or Eastmere, its sentences call them by their countries.
 - A move that's sent from a screen that is out of date is refused.
 - A player can decline a game until they've made their first move in it. That calls it off, and it counts for nobody.
 - After their first move, a player can resign on either turn. Their opponent then wins, whoever is richer.
@@ -50,7 +48,7 @@ The brief is silent on these, so each has an answer for now.
 - Only people who have accepted their invitation and aren't disabled can start a game.
 - A note has up to 300 characters and can't be edited or removed. A game has room for 500, and they can still be sent once it's over.
 - A request for a game lasts until a host pairs that person, or they take it back. A host can also pair people who haven't asked.
-- In the standings a win is worth two points and a draw one, and equal points share a place. A resignation is a loss.
+- In the standings a win is worth two points and a draw one, and equal points share a place. A resignation is a loss, and a game counts however short it was.
 - A practice game doesn't count. It's kept in the browser, whoever signs in or out there. The player changes banks with each new one.
 - The title of a game, or of the first screen, says when it's your move. In a hidden tab that can take a minute, and a phone may stop it.
 - The first screen offers the six games that other people have moved in most recently.
