@@ -43,7 +43,7 @@ NOTES.md has the rules, and what was decided where the brief is silent, such as 
 - They're about calls that return. A call that panics saves nothing, and no proof rules that out for a request, though replaying moves never panics.
 - They trust Stet's store, and its sign-in to say who is calling and in what role. They're about accounts, so they don't stop a host who plays from using a second one.
 - They begin at a query or a mutation, and end at its result. Nothing about the page is proved, though it plays by the same proved rules.
-- They don't cover rows that another release saved. A release checks that each of those games can be replayed, and won't start otherwise, which has only been tried by hand. It doesn't check that they have the same winners, so changing what farms pay would rescore them.
+- They don't cover rows that another release saved. A release checks that each of those games can be replayed, and won't start otherwise, which is tested on the built server. It doesn't check that they have the same coins and winners, so a release that changes what farms pay has to see to that itself.
 
 ## What's only tested
 - That a visitor can only load the page, sign in, join or reset a password. That test asks the server for its routes, so it covers new ones. Another lists the routes that a player is refused.

@@ -1,5 +1,5 @@
-// These tests break each rule in `State.rules` on purpose. The mutations never do, so nothing else
-// would notice if a rule were weakened or removed.
+// These tests break each rule in `State.rules` and `State.invariants` on purpose. The mutations
+// never do, so nothing else would notice if a rule were weakened or removed.
 import ../share/position { moves_of, whole_game }
 import ./saved_game { Ending }
 
@@ -131,4 +131,23 @@ test "people only ask for a game for themselves" {
   expect not is_allowed("hal", host, current => current.requests.put("bo", Moment.epoch()))
   expect not is_allowed("bo", current => current.requests.remove("cy"))
   expect is_allowed("hal", host, current => current.requests.remove("cy"))
+}
+
+// A start runs just `State.invariants`, from an empty State. A test can only run them after
+// `State.rules`, which refuse any new game that has moves, so this asks what the invariant
+// reported. test/start_check.stet starts the built server on the same games.
+fn check_replay_at_start(script: Str, should_pass: Bool) {
+  tested claim saved_state.Checks.keeps_rule(
+    name: "every game can be replayed",
+    holds: should_pass,
+  ) called
+
+  var saved = State {}, tx = saved_state.fake_tx("", Moment.epoch())
+  saved.games.insert("1", game_of("ann", "bo", script))
+  saved_state.run_rules(State {}, saved, edit tx)
+}
+
+test "every game can be replayed" {
+  expect check_replay_at_start(each("D1", "A1 3< 3>"), should_pass: false) succeeds
+  expect check_replay_at_start(each("A1", whole_game), should_pass: true) succeeds
 }
