@@ -1,6 +1,7 @@
 // A player stops moving, and their opponent is left waiting.
-import test_tabs
+import test_tabs { css }
 import server/scenarios { wait }
+import ../../share/grid { Side }
 import ../../share/position { whole_game }
 import ../games { make_moves }
 import ../main { play }
@@ -17,5 +18,25 @@ test "a player who is about to lose can't avoid it by never making their last mo
     tab.click("Claim the win")
     tab.click("Claim it")
     expect tab.is_visible("Bo ran out of time") and tab.is_visible("You won.")
+  })
+}
+
+test "wherever a player stops, a week later their opponent can get out without losing" {
+  set_time_limit(2m)
+  play(() => {
+    ((ann, bo, id), turn) = (new_game(), each(0..24))
+    make_moves(ann, bo, id, whole_game.words().list()[..turn].join(" "))
+    (waiting, side) = if turn % 2 == 0 { (bo, Side.east) } else { (ann, Side.west) }
+    wait(168h)
+
+    tab = waiting.open_tab("/games/{id}")
+    ways_out = tab.texts(css("main > header button")).filter(label => label != "Resign")
+    expect ways_out.size == 1
+    tab.click(ways_out[0])
+    tab.click(tab.texts(css("dialog button")).filter(label => label != "Cancel")[0])
+
+    // Someone who never moved hasn't taken up the game, and so doesn't lose it.
+    status = waiting.send(Server.games.one(id)).status
+    expect if turn < 2 { status == :called_off } else { status.winner() == side }
   })
 }
