@@ -32,6 +32,9 @@ The brief is silent on these, so each has an answer for now.
 - The game ends after twelve rounds, and the richer country wins.
 - A move is never taken back or made twice, and a game that's over never changes.
 - A game that's over keeps its coins and its winner, in every later release too.
+
+### Time to move
+- A player is *late* once it has been their turn for seven days (168 hours) or more, counted from the last move by the server's clock. Nothing but a move restarts that count. Practice has no time limit.
 - Nobody gets out of a game that they've moved in except by finishing it or resigning, unless a host who isn't playing calls it off.
 
 ## Other rules that a user would notice
@@ -44,6 +47,7 @@ The brief is silent on these, so each has an answer for now.
 - A move that's sent from a screen that is out of date is refused.
 - A player can decline a game until they've made their first move in it. That calls it off, and it counts for nobody.
 - After their first move, a player can resign on either turn. Their opponent then wins, whoever is richer.
+- From the first move, a game's players see when the seven days run out, in their own time zone. Spectators don't.
 - A rematch swaps the banks. Each game can have one, and a game that was called off has none.
 - Only people who have accepted their invitation and aren't disabled can start a game.
 - A note has up to 300 characters and can't be edited or removed. A game has room for 500, and they can still be sent once it's over.

@@ -21,6 +21,7 @@ test "each route keeps users apart" with scenarios {
     :shared("/_calls/reset/*"),
     :shared("/_calls/games/one"),
     :shared("/_calls/games/may_call_off"),
+    :shared("/_calls/games/time_limit"),
     :shared("/_calls/lobby/list"),
     :shared("/_calls/rematches/of"),
     :shared("/_calls/standings/list"),

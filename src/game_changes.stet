@@ -27,6 +27,14 @@ pub fn moves_fairly(was: Game?, now: Game?, user_id: Str) -> Bool {
     and before.position().foul(after.moves[turn]) is none
 }
 
+// Each move starts the next player's seven days, and nothing else does.
+pub fn keeps_time(was: Game?, now: Game?, time: Moment) -> Bool {
+  (some(before), some(after)) = (was, now) else return true
+  after.is_over()
+    or after.moved_at
+      == (if after.moves.size == before.moves.size { before.moved_at } else { time })
+}
+
 // A player can only call off a game until they've moved in it, even if they're a host, and can only
 // resign after that, for themselves. Nobody else can end a game, but a host can call it off.
 pub fn ends_fairly(was: Game?, now: Game?, user_id: Str, is_host: Bool) -> Bool {

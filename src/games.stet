@@ -1,6 +1,6 @@
 // Watching a game, and moving in it.
 import calls
-import server/backend { Tx, User }
+import server/backend { Now, Tx, User }
 import ../share/grid { Side }
 import ../share/position { Move, mover }
 import ../share/rulebook
@@ -48,6 +48,32 @@ export query may_call_off(user: User, db: State, id: Text) -> Bool {
 
   game = access.game(db, id)
   not game.is_over() and access.call_off_refusal(game, user.id, user.role) is none
+}
+
+// The seven days that `side` has for their move.
+pub data TimeLimit { side: Side, runs_out_at: Moment, has_run_out: Bool }
+
+// Returns none for a spectator, before the first move, and once the game is over.
+export query time_limit(user: User, now: Now, db: State, id: Text) -> TimeLimit? {
+  claim succeeds == db.games.has(id)
+  claim if succeeds and db.games.row(id) is some(saved) {
+    (result is not none)
+      == (saved.is_played_by(user.id) and saved.is_going() and saved.moves.size >= 1)
+  }
+
+  claim if succeeds and result is some(limit) and db.games.row(id) is some(saved) {
+    limit.side == rulebook.side_to_move(saved.moves.size)
+      and limit.runs_out_at == saved.moved_at + 168h
+      and limit.has_run_out == (now >= limit.runs_out_at)
+  }
+
+  game = access.game(db, id)
+  if game.side_of(user.id) is none { return none }
+  TimeLimit {
+    side: mover(game.moves.size),
+    runs_out_at: try game.deadline(),
+    has_run_out: game.is_late(now),
+  }
 }
 
 export query one(user: User, db: State, id: Text) -> ShownGame {

@@ -1,6 +1,6 @@
 // Proves that a game's notes make no difference to what anyone but its players is told, even an
 // admin. Nothing calls this code. Add a case to `Query` for each new query that takes `db`.
-import server/backend { Staff, User }
+import server/backend { Now, Staff, User }
 import server/private_rows { Private }
 import ./account
 import ./games { ShownGame }
@@ -17,6 +17,7 @@ pub type Query =
   | my_name
   | game(id: Text)
   | may_call_off(id: Text)
+  | time_limit(id: Text, now: Now)
   | lobby(most_finished: Size)
   | notes(game_id: Text)
   | in_play
@@ -29,6 +30,7 @@ type Reply =
   | text(Text?)
   | yes_or_no(Bool)
   | games(List<ShownGame>)
+  | time_limit(games.TimeLimit?)
   | lobby(Lobby)
   | notes(List<notes.Note>)
   | standings(List<Standing>)
@@ -39,6 +41,7 @@ fn reply_to(db: State, user: User, host: Staff, query: Query) -> Reply {
     :my_name => :text(account.my_name(user, db))
     :game(id) => :games([games.one(user, db, id)])
     :may_call_off(id) => :yes_or_no(games.may_call_off(user, db, id))
+    :time_limit(id, now) => :time_limit(games.time_limit(user, now, db, id))
     :lobby(most_finished) => :lobby(lobby.list(user, db, most_finished))
     :notes(game_id) => :notes(notes.list(user, db, game_id))
     :in_play => :games(pairing.in_play(host, db))

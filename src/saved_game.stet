@@ -8,6 +8,9 @@ import ../share/status { Status }
 // What can end a game before its last move.
 pub type Ending = resigned(Side) | called_off
 
+const time_to_move = 168h
+
+// While a game is going, `moved_at` is the time of its last move, or else of its start.
 pub data Game {
   west_id: Text,
   east_id: Text,
@@ -50,6 +53,13 @@ pub fn Game.has_result(self) -> Bool {
 pub fn Game.has_moved(self, side: Side) -> Bool {
   @moves.size > (if side is :west { 0 } else { 1 })
 }
+
+// When the seven days of the player to move run out. They're first counted from the first move.
+pub fn Game.deadline(self) -> Moment? {
+  if @is_over() or @moves.is_empty() { none } else { @moved_at + time_to_move }
+}
+
+pub fn Game.is_late(self, now: Moment) -> Bool { @deadline() is some(deadline) and now >= deadline }
 
 pub fn Game.position(self) -> Position { position_after(@moves) }
 

@@ -6,7 +6,7 @@ import server/saved_state
 import server/store
 import ../share/grid { Side }
 import ../share/position
-import ./game_changes { ends_fairly, keeps_record, moves_fairly }
+import ./game_changes { ends_fairly, keeps_record, keeps_time, moves_fairly }
 import ./saved_game { Game }
 import ./roles { Role }
 
@@ -95,6 +95,10 @@ pub State is saved_state.Stored {
       games.all_changes(before.games, (_, was, now) => moves_fairly(was, now, tx.user_id))
     kept_fair_moves = tx.keeps_rule("each move is legal, and made in turn", fair_moves)
     proved require kept_fair_moves
+
+    fair_times = games.all_changes(before.games, (_, was, now) => keeps_time(was, now, tx.now))
+    kept_fair_times = tx.keeps_rule("the seven days are counted from the last move", fair_times)
+    proved require kept_fair_times
 
     fair_ends =
       games.all_changes(before.games, (_, was, now) => ends_fairly(was, now, tx.user_id, is_host))

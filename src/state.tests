@@ -75,6 +75,18 @@ test "each move is legal, and made in turn" {
   expect not is_allowed("cy", host, current => current.games.put("2", game_of("cy", "bo", "A1")))
 }
 
+test "the seven days are counted from the last move" {
+  // The change is made at the epoch, as the last move was.
+  other_time = Moment.epoch() + each(-1ms, 1ms)
+  redated = Game { ..game_of("ann", "bo", each("A1 3<", "A1 3< A2")), moved_at: other_time }
+  expect not is_allowed("ann", host, current => current.games.put("1", redated))
+
+  (opened, answered) = (game_of("ann", "bo", "A1"), game_of("ann", "bo", "A1 D1"))
+  expect keeps_time(opened, Game { ..answered, moved_at: other_time }, other_time)
+  expect not keeps_time(opened, answered, other_time)
+  expect not keeps_time(opened, Game { ..opened, moved_at: other_time }, other_time)
+}
+
 fn may_end(user_id: Str, role: Int, ending: Ending) -> Bool {
   is_allowed(user_id, role, current => _ =
     current.games.update("1", game => { game.ending = ending }))

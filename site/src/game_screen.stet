@@ -1,21 +1,26 @@
 // One game, for its players and for anyone who is watching.
+import locale
 import ./game_actions { GameActions }
 import ./layout { Shell }
 import ./notes_panel { NotesPanel }
 import ./seats { Seats }
 import ./table { GameTable }
-import ../../src/games
+import ../../src/games { TimeLimit }
 import ../../src/rematches
 
 view GameScreen(id: Text) at "/games/{id}" in Shell {
   live game = await Server.games.one(id)
   live may_call_off = await Server.games.may_call_off(id)
+  live time_limit = await Server.games.time_limit(id)
   live rematch_id = await Server.rematches.of(id)
   live seats = Seats.of(@game)
 
   <title>"{@seats.headline(@game.status)} · {@game.west} and {@game.east}"</title>
   <header>
-    <h1>"{@game.west} and {@game.east}"</h1>
+    <hgroup>
+      <h1>"{@game.west} and {@game.east}"</h1>
+      if @time_limit is some(limit) { <Deadline seats={@seats} limit={limit}/> }
+    </hgroup>
     <GameActions game={@game} may_call_off={@may_call_off} rematch_id={@rematch_id}/>
   </header>
   <GameTable
@@ -26,4 +31,12 @@ view GameScreen(id: Text) at "/games/{id}" in Shell {
   >
     if @game.my_side is not none { <NotesPanel game_id={id} seats={@seats}/> }
   </GameTable>
+}
+
+view Deadline(seats: Seats, limit: TimeLimit) {
+  <p class="deadline">
+    "{seats.whose(limit.side)} seven days to move "
+    if limit.has_run_out { "ran out on " } else { "run out on " }
+    "{locale.date_time(limit.runs_out_at)}."
+  </p>
 }
