@@ -35,7 +35,10 @@ The brief is silent on these, so each has an answer for now.
 
 ### Time to move
 - A player is *late* once it has been their turn for seven days (168 hours) or more, counted from the last move by the server's clock. Nothing but a move restarts that count. Practice has no time limit.
-- Nobody gets out of a game that they've moved in except by finishing it or resigning, unless a host who isn't playing calls it off.
+- If both have moved, a late player's opponent can claim the win, and nobody else can. They win whoever is richer, and the coins stay as they were. The standings, rematches and notes treat it as a resignation.
+- Nothing ends by itself. A late player can still move or resign, and a claim that arrives after that is refused.
+- Nobody loses on time unless they had moved in that game, it had been their turn for seven days, and their opponent claimed it.
+- Nobody gets out of a game that they've moved in except by finishing it, resigning, or a win on time, unless a host who isn't playing calls it off.
 
 ## Other rules that a user would notice
 - The countries are Westmark and Eastmere. Westmark moves first in every round, and nobody can pass.

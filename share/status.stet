@@ -2,7 +2,7 @@
 import ./grid { Side }
 import ./position { Position, mover }
 
-pub type Status = to_move(Side) | won(Side) | drawn | resigned(Side) | called_off
+pub type Status = to_move(Side) | won(Side) | drawn | resigned(Side) | timed_out(Side) | called_off
 
 // How a game stands if nobody has ended it early.
 pub fn Status.of(position: Position) -> Status {
@@ -21,12 +21,12 @@ pub fn Status.of(position: Position) -> Status {
 pub fn Status.is_over(self) -> Bool { self is not :to_move(_) }
 
 pub fn Status.winner(self) -> Side? {
-  claim (result == some(:west)) == (self == :won(:west) or self == :resigned(:east))
-  claim (result == some(:east)) == (self == :won(:east) or self == :resigned(:west))
+  claim (result == some(:west)) == (self is :won(:west) | :resigned(:east) | :timed_out(:east))
+  claim (result == some(:east)) == (self is :won(:east) | :resigned(:west) | :timed_out(:west))
 
   match self {
     :won(side) => side
-    :resigned(side) => side.other()
+    :resigned(side) | :timed_out(side) => side.other()
     else => none
   }
 }

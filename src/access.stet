@@ -4,6 +4,7 @@ import calls
 import server/backend { Staff, User }
 import server/private_rows
 import ../share/grid { Side }
+import ../share/position { mover }
 import ./roles { Role }
 import ./saved_game { Game }
 import ./state { Note, State }
@@ -35,6 +36,16 @@ pub fn call_off_refusal(found: Game, user_id: Str, role: Int) -> Str? {
     none if role < Role.host.rank() => "Only a host can call off other people's games."
     else => none
   }
+}
+
+// Returns why this user may not claim the win, or none if they may.
+pub fn claim_refusal(found: Game, user_id: Str, now: Moment) -> Str? {
+  side = found.side_of(user_id) else return "You aren't playing in this game."
+  if found.is_over() { return "This game is already over." }
+  if side == mover(found.moves.size) { return "It's your move, so there's no win to claim." }
+  if not found.has_moved(side.other()) { return "Your opponent hasn't taken up this game." }
+  if not found.is_late(now) { return "Your opponent hasn't run out of time." }
+  none
 }
 
 pub fn own_games(db: State, user: User) -> List<(Text, Game)> {

@@ -1,7 +1,7 @@
 import calls { Seen }
 import server/access_test { Customer }
 import server/request_search
-import server/scenarios { anonymous }
+import server/scenarios { anonymous, move_clock }
 import server/two_worlds
 import ./account { address_of, joined, signed_in }
 import ./games { make_moves }
@@ -46,6 +46,9 @@ fn set_up_players(name: Str) -> Customer {
   user.send(Server.endings.resign(resigned))
   id = user.send(Server.rematches.start(resigned))
   make_moves(user, rival, id, "A1 3<")
+  move_clock(168h)
+  rival.send(Server.endings.claim_win(id, Seen.of(2)))
+  make_moves(rival, user, user.send(Server.rematches.start(id)), "A1 3<")
   user.send(Server.notes.send(id, "A note from {name}"))
   Customer { people: [admin, user, rival] }
 }
@@ -89,8 +92,11 @@ fn set_up_users(name: Str) -> Customer {
   resigned = paired("rival-{name}", name)
   make_moves(rival, user, resigned, "A1 D1")
   user.send(Server.endings.resign(resigned))
-  id = user.send(Server.rematches.start(resigned))
-  make_moves(user, rival, id, "A1 D1")
+  stalled = user.send(Server.rematches.start(resigned))
+  make_moves(user, rival, stalled, "A1 D1 A2")
+  move_clock(168h)
+  user.send(Server.endings.claim_win(stalled, Seen.of(3)))
+  make_moves(rival, user, user.send(Server.rematches.start(stalled)), "A1 D1 A2")
 
   // A pairing only works once, so it comes after everyone who has to try it first.
   _ = paired(name, "old-{name}")

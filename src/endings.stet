@@ -2,10 +2,13 @@
 import calls { Seen }
 import server/backend { Tx }
 import ../share/grid { Side }
+import ../share/position { mover }
 import ./access
 import ./roles { Role }
 import ./saved_game { Ending, Game }
 import ./state { State }
+
+const moved_on = "Someone has just moved, so take another look."
 
 export mutation resign(edit db: State, edit tx: Tx, id: Text) {
   spec found = (old db).games.row(id)
@@ -45,8 +48,27 @@ export mutation call_off(edit db: State, edit tx: Tx, id: Text, turn: Seen<Int>)
     fail calls.forbidden(reason)
   }
 
-  turn.check_unchanged(game.moves.size, message: "Someone has just moved, so take another look.")
+  turn.check_unchanged(game.moves.size, message: moved_on)
   end(edit db, id, game, :called_off, tx.now)
+}
+
+// `turn` is how many moves the player had seen when their opponent seemed to be late.
+export mutation claim_win(edit db: State, edit tx: Tx, id: Text, turn: Seen<Int>) {
+  spec found = (old db).games.row(id)
+
+  claim succeeds
+    == (found is some(saved)
+      and saved.may_be_claimed_by(tx.user_id, tx.now)
+      and turn.value == saved.moves.size)
+  claim if succeeds and found is some(saved) {
+    spec late_side = if tx.user_id == saved.west_id { Side.east } else { Side.west }
+    db.has_only_saved(old db, id, Game { ..saved, ending: :timed_out(late_side), moved_at: tx.now })
+  }
+
+  game = access.game(db, id)
+  turn.check_unchanged(game.moves.size, message: moved_on)
+  if access.claim_refusal(game, tx.user_id, tx.now) is some(reason) { fail calls.forbidden(reason) }
+  end(edit db, id, game, :timed_out(mover(game.moves.size)), tx.now)
 }
 
 fn end(edit db: State, id: Str, game: Game, ending: Ending, now: Moment) {

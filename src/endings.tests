@@ -1,16 +1,23 @@
 import calls { ExportCall }
 import tasks
-import server/scenarios
+import server/scenarios { kill, move_clock, start, wait }
+import ../share/farms { Coins }
 import ../share/grid { Side }
-import ../share/position { whole_game }
+import ../share/position { position_after, whole_game }
+import ../share/status { Status }
 import ./account { joined, signed_in }
 import ./games { make_moves, moving }
 import ./main { play, play_without_page }
+import ./notes
 import ./pairing { new_game, paired }
 
 with scenarios
 
 fn calling_off(id: Str, turn: Int) -> ExportCall<()> { Server.endings.call_off(id, Seen.of(turn)) }
+
+pub fn claiming(id: Str, turn: Int) -> ExportCall<()> {
+  Server.endings.claim_win(id, Seen.of(turn))
+}
 
 test "a player can resign on either turn, and the game is then over" {
   play(() => {
@@ -86,5 +93,68 @@ test "if both players resign at once, just one of them loses" {
     expect replies.count(reply => reply.status() == 200) == 1
     loser = if replies[0].status() == 200 { Side.west } else { Side.east }
     expect ann.send(Server.games.one(id)).status == :resigned(loser)
+  })
+}
+
+test "only the waiting player can claim the win, whoever is richer, and a note or a restart doesn't delay it" {
+  play(() => {
+    (ann, bo, id) = new_game()
+    make_moves(ann, bo, id, "A1 5<")
+    wait(144h)
+    ann.send(Server.notes.send(id, "Still thinking"))
+    kill()
+    start([])
+    wait(24h)
+    for other in [copy ann, joined("Cy"), signed_in("admin")] {
+      expect other.send(claiming(id, 2)) fails e and e.kind is :forbidden
+    }
+
+    bo.send(claiming(id, 2))
+    game = bo.send(Server.games.one(id))
+    expect game.status == :timed_out(:west) and game.status.winner() == :east
+    expect position_after(game.moves).coins == Coins { west: 3, east: 0 }
+    expect bo.send(claiming(id, 2)) fails e and e.message == "This game is already over."
+  })
+}
+
+test "a late player can still move, which starts their opponent's seven days" {
+  play(() => {
+    (ann, bo, id) = new_game()
+    make_moves(ann, bo, id, "A1 D1 A2")
+    wait(192h)
+    expect ann.send(Server.games.one(id)).status == :to_move(:east)
+    bo.send(moving(id, 3, "D2"))
+    expect position_after(ann.send(Server.games.one(id)).moves).coins == Coins { west: 9, east: 9 }
+    expect ann.send(claiming(id, 3)) fails e and e.message.contains("Someone has just moved")
+    expect ann.send(claiming(id, 4)) fails e and e.message.contains("It's your move")
+
+    wait(168h - 1m)
+    expect bo.send(claiming(id, 4)) fails e and e.message.contains("hasn't run out of time")
+    wait(1m)
+    expect bo.send(claiming(id, 4)) succeeds
+  })
+}
+
+test "if a late player moves or resigns as their opponent claims the win, just one of them does" {
+  play_without_page(() => {
+    (ann, bo, id) = new_game()
+    make_moves(ann, bo, id, "A1 D1 A2")
+    move_clock(168h)
+    (answer, answered) = each(
+      (moving(id, 3, "D2"), Status.to_move(:west)),
+      (Server.endings.resign(id), Status.resigned(:east)),
+    )
+
+    replies = simulate(only: [], () => {
+      tasks.map_index(2, i => if i == 0 {
+        ann.post_call(claiming(id, 3))
+      } else {
+        bo.post_call(answer)
+      })
+    })
+
+    expect replies.count(reply => reply.status() == 200) == 1
+    expected = if replies[0].status() == 200 { Status.timed_out(:east) } else { answered }
+    expect ann.send(Server.games.one(id)).status == expected
   })
 }

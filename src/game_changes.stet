@@ -36,13 +36,20 @@ pub fn keeps_time(was: Game?, now: Game?, time: Moment) -> Bool {
 }
 
 // A player can only call off a game until they've moved in it, even if they're a host, and can only
-// resign after that, for themselves. Nobody else can end a game, but a host can call it off.
-pub fn ends_fairly(was: Game?, now: Game?, user_id: Str, is_host: Bool) -> Bool {
+// resign after that, for themselves. A player who has moved loses on time only to their opponent's
+// claim. Nobody else can end a game, but a host can call it off.
+pub fn ends_fairly(was: Game?, now: Game?, user_id: Str, is_host: Bool, time: Moment) -> Bool {
   after = now else return true
   before = was else return after.ending is none
   if after.ending == before.ending { return true }
 
+  turn = before.moves.size
+  has_stalled = after.moves.size == turn and time >= before.moved_at + 168h
   match after.ending {
+    some(:timed_out(:west)) =>
+      user_id == after.east_id and has_stalled and turn >= 2 and turn % 2 == 0
+    some(:timed_out(:east)) =>
+      user_id == after.west_id and has_stalled and turn >= 2 and turn % 2 == 1
     some(:resigned(:west)) => user_id == after.west_id and after.moves.size >= 1
     some(:resigned(:east)) => user_id == after.east_id and after.moves.size >= 2
     some(:called_off) if user_id == after.west_id => after.moves.is_empty()

@@ -51,7 +51,7 @@ export query may_call_off(user: User, db: State, id: Text) -> Bool {
 }
 
 // The seven days that `side` has for their move.
-pub data TimeLimit { side: Side, runs_out_at: Moment, has_run_out: Bool }
+pub data TimeLimit { side: Side, runs_out_at: Moment, has_run_out: Bool, may_claim_win: Bool }
 
 // Returns none for a spectator, before the first move, and once the game is over.
 export query time_limit(user: User, now: Now, db: State, id: Text) -> TimeLimit? {
@@ -65,6 +65,7 @@ export query time_limit(user: User, now: Now, db: State, id: Text) -> TimeLimit?
     limit.side == rulebook.side_to_move(saved.moves.size)
       and limit.runs_out_at == saved.moved_at + 168h
       and limit.has_run_out == (now >= limit.runs_out_at)
+      and limit.may_claim_win == saved.may_be_claimed_by(user.id, now)
   }
 
   game = access.game(db, id)
@@ -73,6 +74,7 @@ export query time_limit(user: User, now: Now, db: State, id: Text) -> TimeLimit?
     side: mover(game.moves.size),
     runs_out_at: try game.deadline(),
     has_run_out: game.is_late(now),
+    may_claim_win: access.claim_refusal(game, user.id, now) is none,
   }
 }
 

@@ -14,7 +14,7 @@ export mutation start(edit db: State, edit tx: Tx, id: Text) -> Text {
   spec found = (old db).games.row(id)
   spec has_rematch = any other: Text { (old db).games.row(other)?.rematch_of == some(id) }
 
-  // Either player can start one, whether the game was won, drawn or resigned.
+  // Either player can start one, whether the game was won, drawn, resigned or lost on time.
   claim succeeds
     == (found is some(game)
       and game.is_played_by(tx.user_id)

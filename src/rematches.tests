@@ -1,6 +1,6 @@
 import calls { Seen }
 import tasks
-import server/scenarios { TestClient }
+import server/scenarios { TestClient, move_clock }
 import ../share/grid { Side }
 import ../share/position { drawn_game, position_after, whole_game }
 import ./account { joined, signed_in }
@@ -83,7 +83,7 @@ test "resigning each rematch at once doesn't hand an idle opponent win after win
 }
 
 type Opening = Int where 0 <= it <= 3  // How many moves were made before the opponent left.
-type Act = move | resign | decline | rematch
+type Act = move | resign | decline | claim_win | rematch
 
 // It's no matter if this is refused.
 fn attempt(player: TestClient, act: Act, id: Str) {
@@ -95,6 +95,7 @@ fn attempt(player: TestClient, act: Act, id: Str) {
     }
     :resign => player.post_call(Server.endings.resign(id))
     :decline => player.post_call(Server.endings.call_off(id, Seen.of(moves.size)))
+    :claim_win => player.post_call(Server.endings.claim_win(id, Seen.of(moves.size)))
     :rematch => player.post_call(Server.rematches.start(id))
   }
 }
@@ -116,6 +117,7 @@ test "whatever a player keeps doing, they add two games at most while their oppo
     make_moves(ann, bo, first, whole_game.words().list()[..opening].join(" "))
     player = if side is :west { ann } else { bo }
     for _ in 0..4 {
+      move_clock(168h)
       for act in habit {
         for id in game_ids(player) { attempt(player, act, id) }
       }

@@ -6,7 +6,7 @@ import ../share/rulebook
 import ../share/status { Status }
 
 // What can end a game before its last move.
-pub type Ending = resigned(Side) | called_off
+pub type Ending = resigned(Side) | called_off | timed_out(Side)
 
 const time_to_move = 168h
 
@@ -45,7 +45,8 @@ pub fn Game.is_over(self) -> Bool {
 }
 
 pub fn Game.has_result(self) -> Bool {
-  claim result == (@ending is some(:resigned(_)) or (@ending is none and @moves.size >= 24))
+  claim result
+    == (@ending is some(:resigned(_) | :timed_out(_)) or (@ending is none and @moves.size >= 24))
 
   @is_over() and @ending != some(:called_off)
 }
@@ -68,12 +69,13 @@ pub fn Game.status(self) -> Status {
 
   match @ending {
     some(:resigned(side)) => :resigned(side)
+    some(:timed_out(side)) => :timed_out(side)
     some(:called_off) => :called_off
     none => Status.of(@position())
   }
 }
 
-// The claims about mutations use these four, and not the methods that the mutations call.
+// The claims about mutations use these, and not the methods that the mutations call.
 pub spec fn Game.is_going(self) -> Bool { @ending is none and @moves.size < 24 }
 
 pub spec fn Game.is_played_by(self, user_id: Str) -> Bool {
@@ -83,6 +85,17 @@ pub spec fn Game.is_played_by(self, user_id: Str) -> Bool {
 pub spec fn Game.may_be_resigned_by(self, user_id: Str) -> Bool {
   @is_going()
     and ((user_id == @west_id and @moves.size >= 1) or (user_id == @east_id and @moves.size >= 2))
+}
+
+// Whether it has been this user's opponent's turn for seven days.
+pub spec fn Game.has_kept_waiting(self, user_id: Str, now: Moment) -> Bool {
+  @is_going()
+    and user_id == (if @moves.size % 2 == 0 { @east_id } else { @west_id })
+    and now >= @moved_at + 168h
+}
+
+pub spec fn Game.may_be_claimed_by(self, user_id: Str, now: Moment) -> Bool {
+  @moves.size >= 2 and @has_kept_waiting(user_id, now)
 }
 
 // A player can decline until their first move, and a host can call off other people's games.
@@ -95,14 +108,17 @@ pub spec fn Game.may_be_called_off_by(self, user_id: Str, is_host: Bool) -> Bool
 // How a game should be said to stand, by the rulebook.
 pub spec fn Game.outcome(self) -> Status {
   if @ending is some(:resigned(side)) { return :resigned(side) }
+  if @ending is some(:timed_out(side)) { return :timed_out(side) }
   if @ending is some(:called_off) { :called_off } else { rulebook.outcome(@moves) }
 }
 
-// Nobody loses unless they resigned, or played all twelve rounds and were paid less.
+// Nobody loses unless they resigned, ran out of time, or played all twelve rounds and were paid
+// less.
 pub proof fn nobody_is_robbed(game: Game, side: Side, opponent: Side) {
   require side != opponent and game.status().winner() == some(opponent)
 
   claim game.ending == some(:resigned(side))
+    or game.ending == some(:timed_out(side))
     or (game.moves.size == 24
       and rulebook.coins(game.moves, side) < rulebook.coins(game.moves, opponent))
 }

@@ -34,7 +34,17 @@ test "the standings count wins, draws and resignations, and no other game"
 }
 
 type Player = ann | bo | cy | di
-type Course = won_by_west | drawn | west_resigned | east_resigned | called_off | going
+
+type Course =
+  | won_by_west
+  | drawn
+  | west_resigned
+  | east_resigned
+  | west_late
+  | east_late
+  | called_off
+  | going
+
 data Meeting { west: Player, east: Player, course: Course } where west != east
 
 fn Meeting.game(self) -> Game {
@@ -43,6 +53,8 @@ fn Meeting.game(self) -> Game {
     :drawn => (drawn_game, none)
     :west_resigned => ("A1 5<", some(:resigned(:west)))
     :east_resigned => ("B1 1<", some(:resigned(:east)))
+    :west_late => ("A1 5<", some(:timed_out(:west)))
+    :east_late => ("A1 D1 A2", some(:timed_out(:east)))
     :called_off => ("A1 D1", some(:called_off))
     :going => ("A1 D1", none)
   }
@@ -65,6 +77,10 @@ table score(course: Course, side: Side) -> (Int, Int)? {
   :west_resigned        | :east => (2, 0)
   :east_resigned        | :west => (2, 1)
   :east_resigned        | :east => (0, 2)
+  :west_late            | :west => (0, 3)
+  :west_late            | :east => (2, 0)
+  :east_late            | :west => (2, 3)
+  :east_late            | :east => (0, 3)
   :called_off or :going | _     => none
 }
 

@@ -100,8 +100,10 @@ pub State is saved_state.Stored {
     kept_fair_times = tx.keeps_rule("the seven days are counted from the last move", fair_times)
     proved require kept_fair_times
 
-    fair_ends =
-      games.all_changes(before.games, (_, was, now) => ends_fairly(was, now, tx.user_id, is_host))
+    fair_ends = games.all_changes(
+      before.games,
+      (_, was, now) => ends_fairly(was, now, tx.user_id, is_host, tx.now),
+    )
     kept_fair_ends = tx.keeps_rule("nobody escapes a game, or resigns for another", fair_ends)
     proved require kept_fair_ends
 

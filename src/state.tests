@@ -105,7 +105,7 @@ test "nobody escapes a game, or resigns for another" {
 
 fn may_decline(user_id: Str, script: Str) -> Bool {
   game = game_of("ann", "bo", script)
-  ends_fairly(game, Game { ..game, ending: :called_off }, user_id, is_host: true)
+  ends_fairly(game, Game { ..game, ending: :called_off }, user_id, true, game.moved_at)
 }
 
 test "a player can decline until their own first move, even if they're a host" {
@@ -115,12 +115,34 @@ test "a player can decline until their own first move, even if they're a host" {
 
 fn may_resign(user_id: Str, side: Side, script: Str) -> Bool {
   game = game_of("ann", "bo", script)
-  ends_fairly(game, Game { ..game, ending: :resigned(side) }, user_id, is_host: true)
+  ends_fairly(game, Game { ..game, ending: :resigned(side) }, user_id, true, game.moved_at)
 }
 
 test "a player can only resign once they've moved, even if they're a host" {
   expect may_resign("ann", :west, "A1") and not may_resign("ann", :west, "")
   expect may_resign("bo", :east, "A1 D1") and not may_resign("bo", :east, each("", "A1"))
+}
+
+fn may_time_out(user_id: Str, side: Side, script: Str, waited: Duration = 168h) -> Bool {
+  game = game_of("ann", "bo", script)
+  ends_fairly(
+    game,
+    Game { ..game, ending: :timed_out(side) },
+    user_id,
+    true,
+    game.moved_at + waited,
+  )
+}
+
+test "nobody loses on time unless they've moved, are seven days late, and their opponent claims it" {
+  (late, side, waiting, script) =
+    each(("ann", Side.west, "bo", "A1 D1"), ("bo", Side.east, "ann", "A1 D1 A2"))
+  expect may_time_out(waiting, side, script)
+  expect not may_time_out(waiting, side, script, waited: 168h - 1ms)
+  expect not may_time_out(late, side, script) and not may_time_out("hal", side, script)
+  expect not may_time_out(late, side.other(), script)
+  expect not may_time_out("bo", :west, "") and not may_time_out("ann", :east, "A1")
+  expect not may_end("bo", host, :timed_out(:west))
 }
 
 test "only a game's players write notes, as themselves, and none is changed" {

@@ -7,11 +7,12 @@ import ../../src/endings
 import ../../src/games { ShownGame }
 import ../../src/rematches
 
-pub view GameActions(game: ShownGame, may_call_off: Bool, rematch_id: Text?) {
+pub view GameActions(game: ShownGame, may_call_off: Bool, may_claim_win: Bool, rematch_id: Text?) {
   live is_playing = game.my_side is not none
 
   <div class="row">
     if not @is_playing { <span class="badge">"You're watching"</span> }
+    if may_claim_win { <ClaimWin game={game}/> }
     if may_call_off {
       <CallOff game={game} verb={if @is_playing { "Decline" } else { "Call off" }}/>
     } else if rematch_id is some(id) {
@@ -37,6 +38,23 @@ view CallOff(game: ShownGame, verb: Str) {
   >
     <Icon name={icons.x}/>
     {verb}
+  </button>
+}
+
+view ClaimWin(game: ShownGame) {
+  live decision = calls.deciding_on(game.moves.size)
+
+  <button
+    class="primary"
+    on.click={
+      detail = "Your opponent has had seven days to move. You'll win, whoever is richer."
+      if await dialog.confirm("Claim the win?", detail: detail, accept: "Claim it") {
+        await Server.endings.claim_win(game.id, @decision.seen)
+      }
+    }
+  >
+    <Icon name={icons.trophy}/>
+    "Claim the win"
   </button>
 }
 

@@ -21,7 +21,12 @@ view GameScreen(id: Text) at "/games/{id}" in Shell {
       <h1>"{@game.west} and {@game.east}"</h1>
       if @time_limit is some(limit) { <Deadline seats={@seats} limit={limit}/> }
     </hgroup>
-    <GameActions game={@game} may_call_off={@may_call_off} rematch_id={@rematch_id}/>
+    <GameActions
+      game={@game}
+      may_call_off={@may_call_off}
+      may_claim_win={@time_limit?.may_claim_win == true}
+      rematch_id={@rematch_id}
+    />
   </header>
   <GameTable
     seats={@seats}

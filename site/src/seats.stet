@@ -38,6 +38,7 @@ pub fn Seats.headline(self, status: Status) -> Text {
     :won(side) => "{@who(side)} won"
     :drawn => "A draw"
     :resigned(side) => "{@who(side)} resigned"
+    :timed_out(side) => "{@who(side)} ran out of time"
     :called_off => "Called off"
   }
 }

@@ -22,7 +22,7 @@ pub view TurnSummary(seats: Seats, status: Status, now: Position, previous: Posi
       <p>"{side.country} is richer by {margin.with_noun("coin", "coins")}."</p>
     }
     :drawn => <p>"The two countries are exactly as rich as each other."</p>
-    :resigned(side) => <p>"{seats.who(side.other())} won."</p>
+    :resigned(side) | :timed_out(side) => <p>"{seats.who(side.other())} won."</p>
     :called_off => <p>"This game doesn't count for anyone."</p>
   }
   if seats.is_my_move(status) {

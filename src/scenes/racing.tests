@@ -3,7 +3,7 @@
 import calls { Seen }
 import concurrency_check { Timing }
 import tasks
-import server/scenarios { TestClient }
+import server/scenarios { TestClient, move_clock }
 import ../../share/position { move_of }
 import ../../share/status { Status }
 import ../account { joined, signed_in }
@@ -20,12 +20,24 @@ with scenarios
 
 type Person = ann | bo | host
 type Turn = Int where 0 <= it <= 2
-type Act = move(Turn) | resign | call_off(Turn) | note | rematch | pair | look | count_notes
+
+type Act =
+  | move(Turn)
+  | resign
+  | call_off(Turn)
+  | claim_win(Turn)
+  | note
+  | rematch
+  | pair
+  | look
+  | count_notes
+
 type Answer = done | refused | saw(moves: Int, status: Status) | counted(Int)
 
 // Ann is Westmark. `has_other_game` is for a rematch or a new pairing, in which nobody moves.
 data Model {
   moves: Int,
+  is_late: Bool,
   ending: Status? = none,
   notes: Int = 0,
   has_rematch: Bool = false,
@@ -36,14 +48,21 @@ fn Model.answer(edit self, person: Person, act: Act) -> Answer {
   (is_going, is_player) = (@ending is none, person != :host)
   mover = if @moves % 2 == 0 { Person.ann } else { Person.bo }
   has_moved = (person == :ann and @moves >= 1) or (person == :bo and @moves >= 2)
+  is_kept_waiting = is_going and is_player and person != mover and @is_late
   match act {
-    :move(turn) if is_going and turn == @moves and person == mover => @moves += 1
+    :move(turn) if is_going and turn == @moves and person == mover => {
+      @moves += 1
+      @is_late = false
+    }
     :resign if is_going and has_moved =>
       @ending = some(:resigned(if person == :ann { :west } else { :east }))
     :call_off(turn) if is_going and turn == @moves and not has_moved => @ending = some(:called_off)
+    :claim_win(turn) if is_kept_waiting and turn == @moves and turn >= 2 =>
+      @ending = some(:timed_out(if mover == :ann { :west } else { :east }))
     :note if is_player => @notes += 1
     :rematch if is_player and @has_rematch => {}
-    :rematch if is_player and @ending is some(:resigned(_)) and not @has_other_game => {
+    :rematch
+        if is_player and @ending is some(:resigned(_) | :timed_out(_)) and not @has_other_game => {
       @has_rematch = true
       @has_other_game = true
     }
@@ -78,6 +97,7 @@ fn Table.send(self, client: TestClient, act: Act) -> Answer {
       client.send(Server.games.make_move(@game_id, turn, move_of(["A1", "D1", "A2"][turn])))
     :resign => client.send(Server.endings.resign(@game_id))
     :call_off(turn) => client.send(Server.endings.call_off(@game_id, Seen.of(Int(turn))))
+    :claim_win(turn) => client.send(Server.endings.claim_win(@game_id, Seen.of(Int(turn))))
     :note => client.send(Server.notes.send(@game_id, "Hello"))
     :rematch => _ = client.send(Server.rematches.start(@game_id))
     :pair => _ = client.send(Server.pairing.pair(@bo_id, @ann_id))
@@ -93,12 +113,14 @@ fn Table.send(self, client: TestClient, act: Act) -> Answer {
 
 test "whatever three people do at once, it's as if they'd taken turns" (
   opening: Turn,
+  is_late: Bool,
   plans: [[Act; 6]; 3],
 ) {
   set_time_limit(2m)
   play_without_page(() => {
     table = set_table()
     for turn in 0..opening { expect table.answer(Person.all[turn], :move(turn)) == :done }
+    if is_late { move_clock(168h) }
     records = tasks.map_index(3, i => {
       (plans[i][..] + [Act.look, Act.count_notes]).map(
         act => concurrency_check.call(
@@ -110,7 +132,7 @@ test "whatever three people do at once, it's as if they'd taken turns" (
     })
 
     violation = concurrency_check.find_violation(
-      Model { moves: opening },
+      Model { moves: opening, is_late },
       concurrency_check.merge(records),
       (edit model, call) => { call.result == model.answer(call.request.0, call.request.1) },
     )

@@ -4,11 +4,12 @@ import server/scenarios { becomes_true, move_clock, wait }
 import ../../share/grid { Side }
 import ../../share/position { whole_game }
 import ../account { joined }
-import ../endings
-import ../games { make_moves }
+import ../endings { claiming }
+import ../games { make_moves, moving }
 import ../notes
 import ../main { play }
 import ../pairing { new_game }
+import ../standings
 
 with scenarios, test_tabs
 
@@ -71,5 +72,54 @@ test "from the first move, both players see when the seven days run out" {
 
     ann.send(Server.endings.resign(id))
     expect becomes_true(5s, () => east.count(deadline) == 0)
+  })
+}
+
+test "an open page offers the win after seven days, and it then counts as a resignation would" {
+  play(() => {
+    (ann, bo, id) = new_game()
+    make_moves(ann, bo, id, "A1 D1 A2")
+    [west, east, watcher] =
+      [ann, bo, joined("Cy")].map(it => it.open_tab("/games/{id}")) else panic("three")
+    move_clock(168h - 1m)
+    wait(5s)
+    expect not west.is_visible("Claim the win")
+    expect ann.send(claiming(id, 3)) fails e and e.message.contains("hasn't run out of time")
+
+    wait(115s)
+    expect not east.is_visible("Claim the win") and not watcher.is_visible("Claim the win")
+    west.click("Claim the win")
+    west.click("Cancel")
+    expect west.is_visible("Bo's move") and west.is_visible("Resign")
+    west.click("Claim the win")
+    west.click("Claim it")
+    expect becomes_true(5s, () => watcher.is_visible("Bo ran out of time"))
+    expect west.is_visible("Bo ran out of time") and east.is_visible("You ran out of time")
+    expect watcher.is_visible("Ann won.") and not west.is_visible("Claim the win")
+    for tab in [west, watcher] { expect tab.texts(css(".coins")) == ["3 coins", "3 coins"] }
+    expect ann.send(Server.standings.list()).map(row => (row.name, row.won, row.lost, row.points))
+      == [("Ann", 1, 0, 2), ("Bo", 0, 1, 0)]
+
+    expect bo.send(moving(id, 3, "D2")) fails e and e.message == "This game is over."
+    bo.send(Server.notes.send(id, "Sorry, I was away"))
+    wait(1s)
+    east.click("Rematch")
+    expect east.is_visible("Bo and Ann") and east.is_visible("Your move")
+  })
+}
+
+test "a claim from a screen that hasn't shown the late player's move is refused" {
+  play(() => {
+    (ann, bo, id) = new_game()
+    make_moves(ann, bo, id, "A1 D1 A2")
+    wait(192h)
+    tab = ann.open_tab("/games/{id}")
+    tab.click("Claim the win")
+    tab.set_network(:offline)
+    bo.send(moving(id, 3, "D2"))
+    tab.click("Claim it")
+    tab.set_network(:ok)
+    expect becomes_true(30s, () => tab.is_visible("Someone has just moved, so take another look."))
+    expect tab.is_visible("Your move") and tab.texts(css("main > header button")) == ["Resign"]
   })
 }
