@@ -3,7 +3,6 @@
 ## Open questions for the owner
 The brief is silent on these, so each has an answer for now.
 
-4. **What if a player stops playing?** There's no clock. A host who isn't in the game can call it off, and then nobody wins. So a player who is about to lose can avoid it by never making their last move. If the only host is the one who is left waiting, their only way out is to resign. The alternative is a clock, or letting a host award the game.
 8. **May people use any name?** A name can hold an invisible mark that turns the rest of its sentence backwards. The alternative is to refuse such names.
 9. **Should each player have their own room for notes?** A game's 500 are shared, so one player can use them all and leave the other no reply.
 
@@ -36,9 +35,11 @@ The brief is silent on these, so each has an answer for now.
 ### Time to move
 - A player is *late* once it has been their turn for seven days (168 hours) or more, counted from the last move by the server's clock. Nothing but a move restarts that count. Practice has no time limit.
 - If both have moved, a late player's opponent can claim the win, and nobody else can. They win whoever is richer, and the coins stay as they were. The standings, rematches and notes treat it as a resignation.
+- If Eastmere is late with their first move, they never took up the game. Westmark can call it off, and it counts for nobody.
 - Nothing ends by itself. A late player can still move or resign, and a claim that arrives after that is refused.
 - Nobody loses on time unless they had moved in that game, it had been their turn for seven days, and their opponent claimed it.
-- Nobody gets out of a game that they've moved in except by finishing it, resigning, or a win on time, unless a host who isn't playing calls it off.
+- Nobody can keep an opponent waiting for more than seven days with no way out but to resign. If Westmark never opens, Eastmere can decline.
+- Nobody gets out of a game that they've moved in except by finishing it, resigning, or in those two ways, unless a host who isn't playing calls it off.
 
 ## Other rules that a user would notice
 - The countries are Westmark and Eastmere. Westmark moves first in every round, and nobody can pass.

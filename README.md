@@ -1,6 +1,6 @@
 # The River Is the Border
 
-A land game for two friends. On your turn you build a farm, or bend the river that divides your countries. After twelve harvests, the richer country wins. A host pairs the players, who see each other's moves as they're made, can pass private notes, and can replay the game or start a rematch. There are standings, and a computer to practice against.
+A land game for two friends. On your turn you build a farm, or bend the river that divides your countries. After twelve harvests, the richer country wins. A host pairs the players, who have seven days for each move, see each other's moves as they're made, can pass private notes, and can replay the game or start a rematch. There are standings, and a computer to practice against.
 
     ADMIN_EMAIL=you@example.com ADMIN_PASSWORD=a-long-password stet run --watch
 
@@ -17,12 +17,12 @@ NOTES.md has the rules, and what was decided where the brief is silent, such as 
 
 **Whole games.** share/rulebook.stet states the rules again, for a list of moves, and calls none of the code.
 - A list of moves is a game exactly when the rulebook says so, and replaying it gives the rulebook's river, farms and coins.
-- Unless a game was ended early, its winner is the country that's richer after its 24 moves, and equal coins are a draw. Nobody loses in any other way than that, or by resigning.
-- Whoever opens a game is sent its saved moves and that result. Each game that's added to the standings counts as a win, a draw or a loss by the same result.
+- Unless a game was ended early, its winner is the country that's richer after its 24 moves, and equal coins are a draw. Nobody loses in any other way than that, or by resigning or running out of time.
+- Whoever opens a game is sent its saved moves and that result. Its players are sent when the seven days run out, and are told that they may claim the win or call it off just when that would work. Each game that's added to the standings counts as a win, a draw or a loss by the same result.
 
 **What's accepted.** Each of these is accepted exactly when NOTES.md says, and then saves what was asked for and nothing else:
-- A move, a resignation, and declining or calling off a game.
-- A host's pairing, which also ends those two people's requests, and a player's rematch, whether the game was won, drawn or resigned.
+- A move, a resignation, a claim of a win on time, and declining or calling off a game. So a player who has waited seven days for a move can always claim the win or call the game off.
+- A host's pairing, which also ends those two people's requests, and a player's rematch, whether the game was won, drawn, resigned or lost on time.
 - A note, even once the game is over, and asking for a game or taking that back.
 
 **What's never saved.** These hold for every call that saves something, including one that's added later. The server also checks them on each save.
@@ -30,7 +30,8 @@ NOTES.md has the rules, and what was decided where the brief is silent, such as 
 - No game is removed or given other players, and one that's over never changes.
 - Only a host starts a game, except for a player's rematch of one that they've finished.
 - Nobody plays against themselves, and no change gives two people a second game while they have one going.
-- Only a player who has moved can resign, and only for themselves. A game is only called off by a player who hasn't moved in it, or by a host who isn't playing.
+- Only a player who has moved can resign, and only for themselves. A game is only called off by a player who hasn't moved in it, by Westmark once Eastmere is seven days late with their first move, or by a host who isn't playing.
+- Nobody loses on time unless they had moved, it had been their turn for seven days, and their opponent claimed it. Each move restarts the seven days, and nothing else does.
 - Only a game's players write its notes, under their own side, and no note is changed.
 - People only ask for a game for themselves, and only a host can remove someone else's request or set their name.
 
@@ -41,7 +42,7 @@ NOTES.md has the rules, and what was decided where the brief is silent, such as 
 
 ### Where the proofs stop
 - They're about calls that return. A call that panics saves nothing, and no proof rules that out for a request, though replaying moves never panics.
-- They trust Stet's store, and its sign-in to say who is calling and in what role. They're about accounts, so they don't stop a host who plays from using a second one.
+- They trust Stet's store, the server's clock, and Stet's sign-in to say who is calling and in what role. They're about accounts, so they don't stop a host who plays from using a second one.
 - They begin at a query or a mutation, and end at its result. Nothing about the page is proved, though it plays by the same proved rules.
 - They don't cover rows that another release saved. A release checks that each of those games can be replayed, and won't start otherwise, which is tested on the built server. It doesn't check that they have the same coins and winners, so a release that changes what farms pay has to see to that itself.
 
@@ -51,7 +52,7 @@ NOTES.md has the rules, and what was decided where the brief is silent, such as 
 - That players get their notes back in order, and that a note has up to 300 characters, which is checked on every call.
 - That a player whose opponent is away can add two games at most, whatever they keep doing.
 - That no request panics, by a search of generated ones.
-- Several people acting at once: four races in two or three dozen orders each, and some 200 generated ones that are compared with a plain model. Also lost replies, crashes and restarts.
+- Several people acting at once: five races in two or three dozen orders each, and some 200 generated ones that are compared with a plain model. Also lost replies, crashes and restarts.
 - Which games the standings count, and their places and best scores, against a plain count.
 - That each link on the page leads to a screen that its reader can use.
 - The other lists, accounts and roles, the computer's play, and all that the page shows.

@@ -30,8 +30,9 @@ pub fn own_side(db: State, user_id: Str, id: Str) -> Side {
 }
 
 // Returns why this user may not call off the game, or none if they may.
-pub fn call_off_refusal(found: Game, user_id: Str, role: Int) -> Str? {
+pub fn call_off_refusal(found: Game, user_id: Str, role: Int, now: Moment) -> Str? {
   match found.side_of(user_id) {
+    some(:west) if not found.has_moved(:east) and found.is_late(now) => none
     some(side) if found.has_moved(side) => "You've moved in this game, so finish it or resign."
     none if role < Role.host.rank() => "Only a host can call off other people's games."
     else => none

@@ -37,14 +37,14 @@ export mutation call_off(edit db: State, edit tx: Tx, id: Text, turn: Seen<Int>)
 
   claim succeeds
     == (found is some(saved)
-      and saved.may_be_called_off_by(tx.user_id, tx.role >= Role.host.rank())
+      and saved.may_be_called_off_by(tx.user_id, tx.role >= Role.host.rank(), tx.now)
       and turn.value == saved.moves.size)
   claim if succeeds and found is some(saved) {
     db.has_only_saved(old db, id, Game { ..saved, ending: :called_off, moved_at: tx.now })
   }
 
   game = access.game(db, id)
-  if access.call_off_refusal(game, tx.user_id, tx.role) is some(reason) {
+  if access.call_off_refusal(game, tx.user_id, tx.role, tx.now) is some(reason) {
     fail calls.forbidden(reason)
   }
 

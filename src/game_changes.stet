@@ -35,9 +35,10 @@ pub fn keeps_time(was: Game?, now: Game?, time: Moment) -> Bool {
       == (if after.moves.size == before.moves.size { before.moved_at } else { time })
 }
 
-// A player can only call off a game until they've moved in it, even if they're a host, and can only
-// resign after that, for themselves. A player who has moved loses on time only to their opponent's
-// claim. Nobody else can end a game, but a host can call it off.
+// A player can call off a game until they've moved in it, and can only resign after that, for
+// themselves. Once their opponent is late they can win on time, or call it off if the opponent
+// never moved. Being a host changes none of that. Nobody else can end a game, but a host can call
+// it off.
 pub fn ends_fairly(was: Game?, now: Game?, user_id: Str, is_host: Bool, time: Moment) -> Bool {
   after = now else return true
   before = was else return after.ending is none
@@ -52,7 +53,8 @@ pub fn ends_fairly(was: Game?, now: Game?, user_id: Str, is_host: Bool, time: Mo
       user_id == after.west_id and has_stalled and turn >= 2 and turn % 2 == 1
     some(:resigned(:west)) => user_id == after.west_id and after.moves.size >= 1
     some(:resigned(:east)) => user_id == after.east_id and after.moves.size >= 2
-    some(:called_off) if user_id == after.west_id => after.moves.is_empty()
+    some(:called_off) if user_id == after.west_id =>
+      after.moves.is_empty() or (has_stalled and turn == 1)
     some(:called_off) if user_id == after.east_id => after.moves.size <= 1
     some(:called_off) => is_host
     none => false

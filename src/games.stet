@@ -38,16 +38,16 @@ pub fn all_shown(db: State, user_id: Str, found: [(Text, Game)]) -> List<ShownGa
   found.map(((id, game)) => shown(db, user_id, id, game))
 }
 
-export query may_call_off(user: User, db: State, id: Text) -> Bool {
+export query may_call_off(user: User, now: Now, db: State, id: Text) -> Bool {
   // The page offers the button just when pressing it would work.
   claim succeeds == db.games.has(id)
   claim if succeeds {
     db.games.row(id) is some(saved)
-      and result == saved.may_be_called_off_by(user.id, user.role >= Role.host.rank())
+      and result == saved.may_be_called_off_by(user.id, user.role >= Role.host.rank(), now)
   }
 
   game = access.game(db, id)
-  not game.is_over() and access.call_off_refusal(game, user.id, user.role) is none
+  not game.is_over() and access.call_off_refusal(game, user.id, user.role, now) is none
 }
 
 // The seven days that `side` has for their move.

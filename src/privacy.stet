@@ -16,7 +16,7 @@ pub type Query =
   | me
   | my_name
   | game(id: Text)
-  | may_call_off(id: Text)
+  | may_call_off(id: Text, now: Now)
   | time_limit(id: Text, now: Now)
   | lobby(most_finished: Size)
   | notes(game_id: Text)
@@ -40,7 +40,7 @@ fn reply_to(db: State, user: User, host: Staff, query: Query) -> Reply {
     :me => :me(account.me(user, db))
     :my_name => :text(account.my_name(user, db))
     :game(id) => :games([games.one(user, db, id)])
-    :may_call_off(id) => :yes_or_no(games.may_call_off(user, db, id))
+    :may_call_off(id, now) => :yes_or_no(games.may_call_off(user, now, db, id))
     :time_limit(id, now) => :time_limit(games.time_limit(user, now, db, id))
     :lobby(most_finished) => :lobby(lobby.list(user, db, most_finished))
     :notes(game_id) => :notes(notes.list(user, db, game_id))

@@ -98,9 +98,11 @@ pub spec fn Game.may_be_claimed_by(self, user_id: Str, now: Moment) -> Bool {
   @moves.size >= 2 and @has_kept_waiting(user_id, now)
 }
 
-// A player can decline until their first move, and a host can call off other people's games.
-pub spec fn Game.may_be_called_off_by(self, user_id: Str, is_host: Bool) -> Bool {
+// A player can decline until their first move, and Westmark can give up on an opponent who is late
+// with theirs. A host can call off other people's games.
+pub spec fn Game.may_be_called_off_by(self, user_id: Str, is_host: Bool, now: Moment) -> Bool {
   if not @is_going() { return false }
+  if @moves.size == 1 and @has_kept_waiting(user_id, now) { return true }
   if user_id == @west_id { return @moves.size == 0 }
   if user_id == @east_id { @moves.size <= 1 } else { is_host }
 }
@@ -121,4 +123,12 @@ pub proof fn nobody_is_robbed(game: Game, side: Side, opponent: Side) {
     or game.ending == some(:timed_out(side))
     or (game.moves.size == 24
       and rulebook.coins(game.moves, side) < rulebook.coins(game.moves, opponent))
+}
+
+// Whoever has waited seven days for a move can get out without resigning, and with no host's help.
+pub proof fn nobody_is_kept_waiting(game: Game, now: Moment) {
+  require game.status() is :to_move(_) and now - game.moved_at >= 168h
+
+  spec waiting_id = if game.status() == :to_move(:west) { game.east_id } else { game.west_id }
+  claim game.may_be_claimed_by(waiting_id, now) or game.may_be_called_off_by(waiting_id, false, now)
 }

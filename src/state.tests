@@ -103,14 +103,19 @@ test "nobody escapes a game, or resigns for another" {
   expect not is_allowed("hal", host, current => current.games.put("2", forfeited))
 }
 
-fn may_decline(user_id: Str, script: Str) -> Bool {
+fn may_decline(user_id: Str, script: Str, waited: Duration = 0s) -> Bool {
   game = game_of("ann", "bo", script)
-  ends_fairly(game, Game { ..game, ending: :called_off }, user_id, true, game.moved_at)
+  ends_fairly(game, Game { ..game, ending: :called_off }, user_id, true, game.moved_at + waited)
 }
 
 test "a player can decline until their own first move, even if they're a host" {
   expect may_decline("ann", "") and not may_decline("ann", "A1")
   expect may_decline("bo", each("", "A1")) and not may_decline("bo", "A1 D1")
+}
+
+test "a player who has moved can only call off a game whose other player is late with their first move" {
+  expect may_decline("ann", "A1", waited: 168h) and not may_decline("ann", "A1", waited: 168h - 1ms)
+  expect not may_decline(each("ann", "bo"), each("A1 D1", "A1 D1 A2"), waited: 168h)
 }
 
 fn may_resign(user_id: Str, side: Side, script: Str) -> Bool {

@@ -9,16 +9,22 @@ import ../../src/rematches
 
 pub view GameActions(game: ShownGame, may_call_off: Bool, may_claim_win: Bool, rematch_id: Text?) {
   live is_playing = game.my_side is not none
+  live has_moved =
+    game.my_side is some(side) and game.moves.size > (if side is :west { 0 } else { 1 })
 
   <div class="row">
     if not @is_playing { <span class="badge">"You're watching"</span> }
     if may_claim_win { <ClaimWin game={game}/> }
     if may_call_off {
-      <CallOff game={game} verb={if @is_playing { "Decline" } else { "Call off" }}/>
-    } else if rematch_id is some(id) {
+      <CallOff
+        game={game}
+        verb={if @is_playing and not @has_moved { "Decline" } else { "Call off" }}
+      />
+    }
+    if rematch_id is some(id) {
       <a class="button" href="/games/{id}">"Go to the rematch"</a>
-    } else if @is_playing and not game.status.is_over() {
-      <Resign id={game.id}/>
+    } else if not game.status.is_over() {
+      if @has_moved { <Resign id={game.id}/> }
     } else if @is_playing and game.status != :called_off {
       <Rematch id={game.id}/>
     }

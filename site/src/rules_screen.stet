@@ -68,5 +68,23 @@ view RulesScreen() at "/rules" in Shell {
         <li>"After twelve rounds, the richer country wins."</li>
       </ul>
     </section>
+    <section id="time">
+      <h2>"Seven days to move"</h2>
+      <ul>
+        <li>
+          "You're late once it has been your turn for seven days (168 hours), counted from the last move. Only a move restarts the count, and from the first move the game shows when it runs out."
+        </li>
+        <li>
+          "If you've both moved and your opponent is late, you can claim the win, whoever is richer. The coins stay as they are, and it counts as if they had resigned."
+        </li>
+        <li>
+          "If Eastmere is late with their first move, Westmark can call the game off instead, and it counts for nobody."
+        </li>
+        <li>
+          "Nothing ends by itself. A late player can still move or resign, and a claim that comes after that is refused."
+        </li>
+        <li>"Practice has no time limit."</li>
+      </ul>
+    </section>
   </div>
 }

@@ -57,6 +57,7 @@ fn Model.answer(edit self, person: Person, act: Act) -> Answer {
     :resign if is_going and has_moved =>
       @ending = some(:resigned(if person == :ann { :west } else { :east }))
     :call_off(turn) if is_going and turn == @moves and not has_moved => @ending = some(:called_off)
+    :call_off(1) if is_kept_waiting and @moves == 1 => @ending = some(:called_off)
     :claim_win(turn) if is_kept_waiting and turn == @moves and turn >= 2 =>
       @ending = some(:timed_out(if mover == :ann { :west } else { :east }))
     :note if is_player => @notes += 1

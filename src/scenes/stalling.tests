@@ -1,4 +1,5 @@
 // A player stops moving, and their opponent is left waiting.
+import calls { Seen }
 import test_tabs { css }
 import server/scenarios { becomes_true, move_clock, wait }
 import ../../share/grid { Side }
@@ -8,7 +9,7 @@ import ../endings { claiming }
 import ../games { make_moves, moving }
 import ../notes
 import ../main { play }
-import ../pairing { new_game }
+import ../pairing { new_game, paired }
 import ../standings
 
 with scenarios, test_tabs
@@ -121,5 +122,28 @@ test "a claim from a screen that hasn't shown the late player's move is refused"
     tab.set_network(:ok)
     expect becomes_true(30s, () => tab.is_visible("Someone has just moved, so take another look."))
     expect tab.is_visible("Your move") and tab.texts(css("main > header button")) == ["Resign"]
+  })
+}
+
+test "a game that Eastmere never takes up can be called off after seven days, and counts for nobody" {
+  play(() => {
+    ((ann, bo, id), buttons) = (new_game(), css("main > header button"))
+    make_moves(ann, bo, id, "A1")
+    (west, east) = (ann.open_tab("/games/{id}"), bo.open_tab("/games/{id}"))
+    move_clock(144h)
+    wait(1m)
+    expect west.texts(buttons) == ["Resign"]
+    expect ann.send(Server.endings.call_off(id, Seen.of(1))) fails e and e.kind is :forbidden
+
+    move_clock(24h)
+    expect becomes_true(1m, () => west.texts(buttons) == ["Call off", "Resign"])
+    expect east.texts(buttons) == ["Decline"]
+    expect ann.send(claiming(id, 1)) fails e and e.message.contains("hasn't taken up this game")
+    wait(1s)
+    west.click("Call off")
+    west.click("Call off the game")
+    expect west.is_visible("Called off") and west.count(buttons) == 0
+    expect ann.send(Server.standings.list()).is_empty()
+    expect paired("Ann", "Bo") != id
   })
 }

@@ -17,6 +17,15 @@ test "the pictures in the rules show what their words say" {
   })
 }
 
+test "the rules explain the seven days" {
+  play(() => {
+    tab = open_tab("/rules")
+    for words in ["168 hours", "claim the win", "call the game off", "can still move", "Practice"] {
+      expect tab.has_text(css("#time"), words)
+    }
+  })
+}
+
 test "a visitor who is sent a link to a game sees nothing of it until they've joined" {
   play(() => {
     (_, _, id) = new_game()
