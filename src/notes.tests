@@ -88,3 +88,12 @@ test "a game's notes are limited" {
     expect bo.send(Server.notes.send(id, "No")) fails e and e.message.contains("no room")
   })
 }
+
+test "a player who keeps sending notes leaves room for the other's reply" {
+  set_time_limit(2m)
+  play(() => {
+    (ann, bo, id) = new_game()
+    for _ in 0..500 { _ = ann.post_call(Server.notes.send(id, "Hurry up")) }
+    expect bo.send(Server.notes.send(id, "No")) succeeds
+  })
+}
