@@ -49,3 +49,24 @@ export mutation send(edit db: State, edit tx: Tx, game_id: Text, text: NoteText)
   if number >= most_notes { fail calls.invalid("This game has no room for more notes.") }
   db.notes.insert((game_id, number), Private(game_id, state.Note { author, text, sent_at: tx.now }))
 }
+
+// Proves that a note which would have been accepted still is after someone else has sent one.
+// Nothing calls this code.
+pub fn nobody_takes_anothers_room(
+  edit db: State,
+  edit tx: Tx,
+  edit rivals_tx: Tx,
+  game_id: Text,
+  text: NoteText,
+  rivals_game_id: Text,
+  rivals_text: NoteText,
+) -> ProofOnly<Bool> fails nothing {
+  claim result
+
+  if rivals_tx.user_id == tx.user_id { return proof_only(true) }
+  var undisturbed = copy db
+  send(edit undisturbed, edit tx, game_id, text) catch _ { return proof_only(true) }
+  send(edit db, edit rivals_tx, rivals_game_id, rivals_text) catch _ { return proof_only(true) }
+  send(edit db, edit tx, game_id, text) catch _ { return proof_only(false) }
+  proof_only(true)
+}
