@@ -4,7 +4,6 @@
 The brief is silent on these, so each has an answer for now.
 
 8. **May people use any name?** A name can hold an invisible mark that turns the rest of its sentence backwards. The alternative is to refuse such names.
-9. **Should each player have their own room for notes?** A game's 500 are shared, so one player can use them all and leave the other no reply.
 
 ## Rules that must always hold
 
@@ -18,6 +17,7 @@ The brief is silent on these, so each has an answer for now.
 - Nobody plays against themselves, and two people have only one game going at a time.
 - Only a game's two players move in it, each on their own turn. Only a player can resign for themselves.
 - Only a game's two players can read or write its notes. Not even an admin can.
+- Nothing that one player sends takes away the other's room for notes.
 
 ### The game
 - The map has five rows of four squares. The river runs *between* squares, so a shift hands one square to the other country, along with any farm on it.
@@ -54,7 +54,8 @@ The brief is silent on these, so each has an answer for now.
 - From the first move, a game's players see when the seven days run out, in their own time zone. Spectators don't.
 - A rematch swaps the banks. Each game can have one, and a game that was called off has none.
 - Only people who have accepted their invitation and aren't disabled can start a game.
-- A note has up to 300 characters and can't be edited or removed. A game has room for 500, and they can still be sent once it's over.
+- A note has up to 300 characters and can't be edited or removed. They can still be sent once the game is over.
+- Each player has room for 250 notes in a game, and once those are used up, a line that says so takes the form's place. Notes from before that limit all stay, and count toward their author's 250.
 - A request for a game lasts until a host pairs that person, or they take it back. A host can also pair people who haven't asked.
 - In the standings a win is worth two points and a draw one, and equal points share a place. A resignation is a loss, and a game counts however short it was.
 - A practice game doesn't count. It's kept in the browser, whoever signs in or out there. The player changes banks with each new one.

@@ -23,7 +23,8 @@ NOTES.md has the rules, and what was decided where the brief is silent, such as 
 **What's accepted.** Each of these is accepted exactly when NOTES.md says, and then saves what was asked for and nothing else:
 - A move, a resignation, a claim of a win on time, and declining or calling off a game. So a player who has waited seven days for a move can always claim the win or call the game off.
 - A host's pairing, which also ends those two people's requests, and a player's rematch, whether the game was won, drawn, resigned or lost on time.
-- A note, even once the game is over, and asking for a game or taking that back.
+- A note, even once the game is over, and nobody's note ever takes away another player's room. Each player's 250 are counted by an index, and that it counts their saved notes is only tested.
+- Asking for a game, or taking that back.
 
 **What's never saved.** These hold for every call that saves something, including one that's added later. The server also checks them on each save.
 - Moves are added one at a time, are legal, and are made by the player whose turn it is.
@@ -36,7 +37,7 @@ NOTES.md has the rules, and what was decided where the brief is silent, such as 
 - People only ask for a game for themselves, and only a host can remove someone else's request or set their name.
 
 **What's kept private.**
-- The one function that can read notes for a query only does so for one of that game's players.
+- The one function that can read notes for a query only does so for one of that game's players. The server's other code can tell how many each player has sent, but not what they say.
 - A game's notes make no difference to what anyone else is told by the queries in src/privacy.stet, even an admin, and even in a refusal. That leaves out the lists of accounts, and a player's list of their own game's notes.
 - The query that says who is signed in tells a visitor nothing. That it's the only one open to them is tested.
 

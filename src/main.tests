@@ -10,8 +10,11 @@ pub fn play(scene: fn()) { play_on(main, scene) }
 // one.
 pub fn play_without_page(scene: fn()) { play_on(serve_without_page, scene) }
 
+// Runs a scene that starts the server itself.
+pub fn play_unstarted(scene: fn()) { play_on(main, autostart: false, scene) }
+
 // Put any settings that the server needs here, as in "LIMIT=5".
-fn play_on(server: concurrent fn() -> u8, scene: fn()) {
+fn play_on(server: concurrent fn() -> u8, autostart: Bool = true, scene: fn()) {
   settings: [Str] = [
     "ADMIN_EMAIL=admin@example.com",
     "ADMIN_PASSWORD=a-password",
@@ -20,7 +23,7 @@ fn play_on(server: concurrent fn() -> u8, scene: fn()) {
     "SITE_URL=https://app.example",
   ]
 
-  scenarios.run(server, settings: settings, scene)
+  scenarios.run(server, autostart: autostart, settings: settings, scene)
 }
 
 fn serve_without_page() -> u8 {

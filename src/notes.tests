@@ -1,13 +1,14 @@
 import calls { Seen }
 import test_tabs { css }
-import server/scenarios { anonymous, becomes_true }
+import server/scenarios { anonymous, becomes_true, start }
 import server/two_worlds
 import ../share/position { whole_game }
 import ../share/status { Status }
 import ./account { joined, signed_in }
+import ./earlier_release { save_as_earlier_release }
 import ./endings
 import ./games { make_moves }
-import ./main { play }
+import ./main { play, play_unstarted }
 import ./pairing { new_game, paired }
 import ./reset { use_reset_links }
 
@@ -80,20 +81,59 @@ test "nobody else can tell that a note was sent" {
   })
 }
 
-test "a game's notes are limited" {
-  set_time_limit(2m)
-  play(() => {
-    (ann, bo, id) = new_game()
-    for _ in 0..most_notes { ann.send(Server.notes.send(id, "Hurry up")) }
-    expect bo.send(Server.notes.send(id, "No")) fails e and e.message.contains("no room")
-  })
-}
-
 test "a player who keeps sending notes leaves room for the other's reply" {
   set_time_limit(2m)
   play(() => {
     (ann, bo, id) = new_game()
     for _ in 0..500 { _ = ann.post_call(Server.notes.send(id, "Hurry up")) }
     expect bo.send(Server.notes.send(id, "No")) succeeds
+  })
+}
+
+test "each player has room for 250 notes, and is told when theirs are used up" with test_tabs {
+  set_time_limit(2m)
+  play(() => {
+    (ann, bo, id) = new_game()
+    for (player, name) in [(ann, "Ann"), (bo, "Bo")] {
+      for number in 1..250 { player.send(Server.notes.send(id, "{name} {number}")) }
+      tab = player.open_tab("/games/{id}")
+      tab.type("Your note", "{name} 250")
+      tab.click("Send the note")
+      expect tab.is_visible(used_up) and not tab.is_visible("Your note")
+      expect player.send(Server.notes.send(id, "One more")) fails e and e.message == used_up
+    }
+
+    in_order = List.filled_by(500, i => if i < 250 { "Ann {i + 1}" } else { "Bo {i - 249}" })
+    for player in [ann, bo] {
+      expect player.open_tab("/games/{id}").texts(css(".note p")) == in_order
+    }
+
+    _ = joined("Cy")
+    expect ann.send(Server.notes.send(paired("Ann", "Cy"), "Another game")) succeeds
+  })
+}
+
+const used_up = "You've used all 250 of your notes in this game."
+
+test "notes that were saved earlier all stay, and count toward their author's 250" with test_tabs {
+  set_time_limit(2m)
+  play_unstarted(() => {
+    save_as_earlier_release("A1", (saved, game) => {
+      for number in 0..500 {
+        note = state.Note { author: :west, text: "Ann {number}", sent_at: game.moved_at }
+        saved.notes.insert(("1", number), Private("1", note))
+      }
+    })
+
+    start([])
+    (ann, bo) = (signed_in("Ann"), signed_in("Bo"))
+    expect ann.send(Server.notes.send("1", "One more")) fails e and e.message == used_up
+    for number in 500..750 { bo.send(Server.notes.send("1", "Bo {number}")) }
+    expect bo.send(Server.notes.send("1", "One more")) fails e and e.message == used_up
+
+    tab = ann.open_tab("/games/1")
+    expect tab.is_visible(used_up)
+    expect tab.texts(css(".note p"))
+      == List.filled_by(750, i => if i < 500 { "Ann {i}" } else { "Bo {i}" })
   })
 }

@@ -39,6 +39,16 @@ pub GameIndexes is store.Indexes<Text, Game> {
   }
 }
 
+// This only tells how many notes each side of a game has sent.
+pub data NoteIndexes { author: store.Index<(Text, Int)> }
+
+pub NoteIndexes is store.Indexes<(Text, Int), Private<Note>> {
+  fn add_keys(edit self, key: (Text, Int), note: Private<Note>) {
+    side = note.read_for_index(@author).author
+    @author.add((key.0, Int(side)))
+  }
+}
+
 pub type State {
   // By user id. Show these to others, and not email addresses.
   pub names: store.Table<Text, UserName> = store.Table(),
@@ -48,7 +58,7 @@ pub type State {
   pub requests: store.Table<Text, Moment> = store.Table(),
 
   // By game id, and then in order. A note's owner is its game.
-  pub notes: store.Table<(Text, Int), Private<Note>> = store.Table(),
+  pub notes: store.Table<(Text, Int), Private<Note>, store.InMemory, NoteIndexes> = store.Table(),
 }
 
 pub State is store.Tables
