@@ -1,9 +1,15 @@
 // Names that could disturb the sentences that they're put in.
+import json
 import test_tabs { css }
-import server/scenarios
+import server/scenarios { Reply, TestClient, anonymous, start }
+import ../account { joined, signed_in }
+import ../earlier_release { save_as_earlier_release }
+import ../endings
 import ../games { make_moves }
-import ../main { play }
-import ../pairing { new_game }
+import ../main { play, play_unstarted }
+import ../notes
+import ../pairing { new_game, paired }
+import ../requests
 
 with scenarios, test_tabs
 
@@ -17,5 +23,91 @@ test "a player can't turn their opponent's sentences backwards" {
     tab = ann.open_tab("/games/{id}")
     expect tab.texts(css(".turn h2")) == ["Bo's move"]
     expect tab.texts(css(".east .story")) == ["Bo built a farm on D1."]
+  })
+}
+
+// Every control character, line break and direction mark.
+const marks: List<Char> = list_marks()
+
+fn list_marks() -> List<Char> {
+  ranges: List<(u32, u32)> = [
+    (0, 0x1f), (0x7f, 0x9f), (0x61c, 0x61c), (0x200e, 0x200f), (0x2028, 0x202e), (0x2066, 0x2069),
+  ]
+  var found = List<Char>()
+  for (first, last) in ranges {
+    for code in first..=last { found.push(Char.of(code) else panic("each is a character")) }
+  }
+
+  found
+}
+
+type Entry = joining | renaming | inviting
+
+// This sends plain JSON, since a caller needn't use the page.
+fn enter_name(entry: Entry, admin: TestClient, name: Text) -> Reply {
+  match entry {
+    :joining => anonymous().post(
+      "/_calls/account/join",
+      json.fill(`{"name": ?, "email": "cy@example.com", "password": "a-password"}`, name),
+    )
+    :renaming => admin.post(
+      "/_calls/account/rename",
+      json.fill(`{"change": {"was": "Admin", "now": ?}}`, name),
+    )
+    :inviting => admin.post(
+      "/_calls/people/invite",
+      json.fill(`{"name": ?, "email": "cy@example.com", "role": "player"}`, name),
+    )
+  }
+}
+
+test "wherever a name is entered, one with a control character or a direction mark is refused" (
+  entry: Entry,
+) {
+  play(() => {
+    admin = signed_in("admin")
+    for mark in marks {
+      for name in ["{mark}Bo", "Bo{mark}won", "Bo{mark}"] {
+        reply = enter_name(entry, admin, name)
+        expect reply.status() == 400 and reply.contains("control character")
+      }
+    }
+  })
+}
+
+test "wherever a name is entered, any script is welcome, and so is a second Ann" (entry: Entry) {
+  play(() => {
+    _ = joined("Ann")
+
+    // The Persian name and the emoji are spelled with invisible joiners.
+    name = each("Zoë", "שרה", "李明", "Ann", "علی\u{200c}رضا", "👩\u{200d}🌾")
+    expect enter_name(entry, signed_in("admin"), name).status() == 200
+  })
+}
+
+test "no screen shows such a character from a name that was saved earlier" {
+  play_unstarted(() => {
+    save_as_earlier_release("A1 D1 A2", (saved, game) => {
+      saved.names.put(game.east_id, "B{marks.map(mark => "{mark}").join("")}o")
+    })
+
+    start([])
+    (ann, bo, admin) = (signed_in("Ann"), signed_in("Bo"), signed_in("admin"))
+    bo.send(Server.notes.send("1", "Hello"))
+    bo.send(Server.endings.resign("1"))
+    _ = paired("Bo", "Ann")
+    bo.send(Server.requests.set_asking(true))
+    for (person, address) in [
+      (copy ann, "/"),
+      (copy ann, "/games/1"),
+      (ann, "/standings"),
+      (bo, "/account"),
+      (copy admin, "/host"),
+      (admin, "/people"),
+    ] {
+      tab = person.open_tab(address)
+      expect tab.screen().contains("Bo") and not tab.screen().contains("\u{202e}")
+      expect not tab.received_text().contains("\u{202e}")
+    }
   })
 }
