@@ -51,6 +51,7 @@ NOTES.md has the rules, and what was decided where the brief is silent, such as 
 - That a visitor can only load the page, sign in, join or reset a password. That test asks the server for its routes, so it covers new ones. Another lists the routes that a player is refused.
 - That a visitor can't tell a player's name or that a game was played, that only a host can tell an email address, and that no route at all, even one that saves, tells an outsider that a note was sent.
 - That players get their notes back in order, and that a note has up to 300 characters, which is checked on every call.
+- That a name with a control character or a direction mark is refused wherever it's entered, and that one which was saved earlier is shown without them.
 - That a player whose opponent is away can add two games at most, whatever they keep doing.
 - That no request panics, by a search of generated ones.
 - Several people acting at once: five races in two or three dozen orders each, and some 200 generated ones that are compared with a plain model. Also lost replies, crashes and restarts.

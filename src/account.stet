@@ -2,14 +2,23 @@
 import calls { Edit }
 import server/backend { Password, Session, User }
 import ../share/joining { anyone_may_join }
+import ../share/names
 import ./access
 import ./account_mail
 import ./roles { Role }
 import ./state { database, State }
 
-pub type UserName = state.UserName
+pub type UserName = state.SavedName
+  where names.is_plain(it),
+    "A name can't have a control character, such as a line break, or an invisible mark that changes the direction of text."
 
-pub fn name_of(db: State, user_id: Str) -> Text { db.names.get(user_id) else "" }
+// A name that was saved earlier may have characters that are refused now, or nothing else.
+fn shown_name(db: State, user_id: Str) -> UserName? {
+  saved = try db.names.get(user_id)
+  UserName.of(names.made_plain(saved)) else "Unnamed"
+}
+
+pub fn name_of(db: State, user_id: Str) -> Text { shown_name(db, user_id) else "" }
 
 pub data Me { name: Text, is_host: Bool }
 
@@ -22,13 +31,13 @@ export query me(caller: User?, db: State) -> Me? by anyone {
 }
 
 export mutation rename(user: User, edit db: State, change: Edit<UserName>) -> UserName {
-  name = change.over(db.names.get(user.id) else fail calls.not_found())
+  name = change.over(shown_name(db, user.id) else fail calls.not_found())
   db.names.put(user.id, name)
   name
 }
 
 export query my_name(user: User, db: State) -> UserName {
-  db.names.get(user.id) else fail calls.not_found()
+  shown_name(db, user.id) else fail calls.not_found()
 }
 
 export query is_admin(user: User) -> Bool { user.role >= Role.admin.rank() }

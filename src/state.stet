@@ -10,8 +10,9 @@ import ./game_changes { ends_fairly, keeps_record, keeps_time, moves_fairly }
 import ./saved_game { Game }
 import ./roles { Role }
 
-// A form shows the message that follows each `where`.
-pub type UserName = Text
+// A form shows the message that follows each `where`. A new name has to be an `account.UserName`,
+// which is stricter than the ones that were saved before it.
+pub type SavedName = Text
   where not it.is_blank() and it.char_count() <= 100, "Enter a name of up to 100 characters."
 
 pub type NoteText = Text
@@ -50,8 +51,8 @@ pub NoteIndexes is store.Indexes<(Text, Int), Private<Note>> {
 }
 
 pub type State {
-  // By user id. Show these to others, and not email addresses.
-  pub names: store.Table<Text, UserName> = store.Table(),
+  // By user id. Show these to others, by `account.name_of`, and not email addresses.
+  pub names: store.Table<Text, SavedName> = store.Table(),
   pub games: store.Table<Text, Game, store.InMemory, GameIndexes> = store.Table(),  // by id
 
   // When each person who is waiting for a game asked for it, by user id.

@@ -1,7 +1,8 @@
 // Names that could disturb the sentences that they're put in.
 import json
 import test_tabs { css }
-import server/scenarios { Reply, TestClient, anonymous, start }
+import server/scenarios { Reply, TestClient, anonymous, becomes_true, start }
+import ../../share/names
 import ../account { joined, signed_in }
 import ../earlier_release { save_as_earlier_release }
 import ../endings
@@ -110,4 +111,64 @@ test "no screen shows such a character from a name that was saved earlier" {
       expect not tab.received_text().contains("\u{202e}")
     }
   })
+}
+
+test "each form says why a name is refused" (entry: Entry) {
+  play(() => {
+    (admin, name) = (signed_in("admin"), "Bo\u{202e}")
+    tab = match entry {
+      :joining => anonymous().open_tab("/")
+      :renaming => admin.open_tab("/account")
+      :inviting => admin.open_tab("/people")
+    }
+
+    match entry {
+      :joining => {
+        tab.click("Create an account")
+        tab.type("Email", "bo@example.com")
+        tab.type("Name", name)
+        tab.type("Password", "a-password")
+        tab.click("Join")
+      }
+      :renaming => {
+        tab.type("What other players call you", name)
+        tab.click("Change name")
+      }
+      :inviting => {
+        tab.type("Their name", name)
+        tab.type("Their email", "bo@example.com")
+        tab.click("Invite")
+      }
+    }
+
+    expect tab.has_text(css("main"), "an invisible mark that changes the direction of text")
+  })
+}
+
+test "someone whose saved name would be refused now can sign in, play, and rename themselves" {
+  play_unstarted(() => {
+    (saved_name, shown) = each(("Bo\u{202e}", "Bo"), ("\u{202e} ", "Unnamed"))
+    save_as_earlier_release("", (saved, game) => saved.names.put(game.east_id, saved_name))
+    start([])
+    (ann, bo) = (signed_in("Ann"), signed_in("Bo"))
+    make_moves(ann, bo, "1", "A1 D1 A2")
+    tab = ann.open_tab("/games/1")
+    expect tab.texts(css(".turn h2")) == ["{shown}'s move"]
+    expect tab.texts(css(".east .story")) == ["{shown} built a farm on D1."]
+
+    settings = bo.open_tab("/account")
+    expect settings.value("What other players call you") == shown
+    settings.type("What other players call you", "Boris")
+    settings.click("Change name")
+    expect becomes_true(5s, () => tab.is_visible("Boris's move"))
+  })
+}
+
+test "no other character is refused or left out" {
+  for code in 0..0x3000 {
+    character = Char.of(u32(code)) else panic("each is a character")
+    (name, is_mark) = ("B{character}o", marks.has(character))
+    expect names.is_plain(name) == not is_mark
+    expect names.made_plain(name) == (if is_mark { "Bo" } else { name })
+  }
 }
