@@ -1,4 +1,5 @@
 // Names that could disturb the sentences that they're put in.
+import calls { Edit }
 import json
 import test_tabs { css }
 import server/scenarios { Reply, TestClient, anonymous, becomes_true, start }
@@ -171,4 +172,15 @@ test "no other character is refused or left out" {
     expect names.is_plain(name) == not is_mark
     expect names.made_plain(name) == (if is_mark { "Bo" } else { name })
   }
+}
+
+// Otherwise the browser takes the number in "5 minutes ago" for part of the name, and puts it
+// first.
+test "a name that's written from right to left is kept apart from a note's time" {
+  play(() => {
+    (ann, bo, id) = new_game()
+    _ = bo.send(Server.account.rename(Edit.of("Bo", "שרה")))
+    bo.send(Server.notes.send(id, "Hello"))
+    expect ann.open_tab("/games/{id}").texts(css(".note small bdi")) == ["שרה"]
+  })
 }
