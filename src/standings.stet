@@ -28,8 +28,11 @@ export query list(user: User, db: State) -> List<Standing> {
   for game in access.games_with_results(db) {
     for side in Side.all {
       id = game.player(side)
-      fresh = Standing { id, name: account.name_of(db, id), is_me: id == user.id }
-      by_id.get_or_insert(id, fresh).add(game, side)
+      if not by_id.has(id) {
+        by_id[id] = Standing { id, name: account.name_of(db, id), is_me: id == user.id }
+      }
+
+      by_id[id].add(game, side)
     }
   }
 
