@@ -17,7 +17,8 @@ pub view NotesPanel(game_id: Text, seats: Seats) {
           <div class="note {note.author.name}" class.mine={seats.mine == note.author}>
             <p>{note.text}</p>
             <small>
-              <bdi>{seats.who(note.author)}</bdi> ", " <RelativeTime at={note.sent_at} is_past={true}/>
+              <bdi>{seats.who(note.author)}</bdi> ", "
+              <RelativeTime at={note.sent_at} is_past={true}/>
             </small>
           </div>
         }
