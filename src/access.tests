@@ -50,6 +50,9 @@ fn set_up_players(name: Str) -> Customer {
   rival.send(Server.endings.claim_win(id, Seen.of(2)))
   make_moves(rival, user, user.send(Server.rematches.start(id)), "A1 3<")
   user.send(Server.notes.send(id, "A note from {name}"))
+
+  // A link lasts a week at most, so this one is mailed after the clock has moved.
+  admin.send(Server.people.invite("later-{name}", address_of("later-{name}"), :player))
   Customer { people: [admin, user, rival] }
 }
 
