@@ -16,6 +16,7 @@ There are none.
 - Only a game's two players move in it, each on their own turn. Only a player can resign for themselves.
 - Only a game's two players can read or write its notes. Not even an admin can.
 - Nothing that one player sends takes away the other's room for notes.
+- Only its owner can see or change an account's switch, **Email me about my games**.
 
 ### The game
 - The map has five rows of four squares. The river runs *between* squares, so a shift hands one square to the other country, along with any farm on it.
@@ -39,6 +40,12 @@ There are none.
 - Nobody can keep an opponent waiting for more than seven days with no way out but to resign. If Westmark never opens, Eastmere can decline.
 - Nobody gets out of a game that they've moved in except by finishing it, resigning, or in those two ways, unless a host who isn't playing calls it off.
 
+### Emails about games
+- An email about a game goes only to one of its two players, whose emails are on, and what it says was true when sending began.
+- No email holds a note, shows that one was sent, or gives anyone else's address. A link in one signs nobody in.
+- Whatever happens to the mail, every game's moves, deadline and result are the same.
+- An email is sent once, across restarts too. Only a crash or a lost connection in the middle of sending may repeat it.
+
 ## Other rules that a user would notice
 - The countries are Westmark and Eastmere. Westmark moves first in every round, and nobody can pass.
 - Farms cost nothing, and both countries start with no coins. Equal coins at the end are a draw.
@@ -61,3 +68,15 @@ There are none.
 - A practice game doesn't count. It's kept in the browser, whoever signs in or out there. The player changes banks with each new one.
 - The title of a game, or of the first screen, says when it's your move. In a hidden tab that can take a minute, and a phone may stop it.
 - The first screen offers the six games that other people have moved in most recently.
+- From 144 hours into a turn that has a deadline, both players' cards on the first screen say "Last day". From 168, the late player's says "Time is up", and the other's "You can claim the win" or "You can call it off". An open page shows that within a minute. Spectators see none of it, and nor does the Pair screen.
+- Practice calls a signed-in player by their name, and a visitor "Challenger".
+
+### Emails
+- A turn's time counts from the last move, or else from the game's start. The player to move is sent **Your move** after 15 minutes, with the round, the last move and the coins, and **Last day** after 144 hours. After 168 both are sent **Time is up**, which says what each can do. Before the first move, only Your move is sent.
+- Those three give the deadline, if there is one, in UTC and without its seconds.
+- **Game over** goes at once to each player who didn't end the game, with how it ended, who won, and the coins. Making the last move ends it, and a game that's declined is said to be called off.
+- A subject begins with the email's name, and names the opponent. Names are as the game's sentences give them, even one that its owner has made look like an address. Every email is plain text, and links to the game and to Settings.
+- An email leaves within two minutes of falling due. While the relay is down it's tried for four days, up to ten minutes apart. One whose address or text the relay refuses for good isn't tried again.
+- An email about a turn is dropped once that turn or the game is over, or a later one about that turn is due to the same person.
+- Games that were going when emails were added get them, and those that had ended get none.
+- The switch starts on. Turning it off drops that person's unsent emails, and any that fall due while it's off are never sent. A disabled account is treated as off, and keeps its switch as it was. Codes to join, invitations and password resets are mailed either way.
