@@ -1,10 +1,10 @@
 // The buttons that lie over the map: one on each square, and an arrow at each end of each row.
 import icons { Icon }
 import ../../share/grid { Row, Side, Square, column_count, row_count }
+import ../../share/narration
 import ../../share/position { Move, Position }
 import ../../share/river { Shift }
-import ./narration
-import ./seats { Seats }
+import ../../share/seats { Seats }
 
 // A move that isn't allowed can still be chosen, so that the player can be told why.
 pub view BoardButtons(

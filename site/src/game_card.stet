@@ -4,7 +4,7 @@ import ../../share/grid { Side }
 import ../../share/position { position_after, round_count }
 import ../../src/games { ShownGame }
 import ./map { MapPicture }
-import ./seats { Seats }
+import ./seating { seats_of }
 
 pub view GameCards(listed: List<ShownGame>) {
   <ul class="cards">
@@ -13,7 +13,7 @@ pub view GameCards(listed: List<ShownGame>) {
 }
 
 view GameCard(game: ShownGame) {
-  live seats = Seats.of(game)
+  live seats = seats_of(game)
   live now = position_after(game.moves)
   live is_my_move = @seats.is_my_move(game.status)
 

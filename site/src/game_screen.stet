@@ -1,9 +1,10 @@
 // One game, for its players and for anyone who is watching.
 import locale
+import ../../share/seats { Seats }
 import ./game_actions { GameActions }
 import ./layout { Shell }
 import ./notes_panel { NotesPanel }
-import ./seats { Seats }
+import ./seating { seats_of }
 import ./table { GameTable }
 import ../../src/games { TimeLimit }
 import ../../src/rematches
@@ -13,7 +14,7 @@ view GameScreen(id: Text) at "/games/{id}" in Shell {
   live may_call_off = await Server.games.may_call_off(id)
   live time_limit = await Server.games.time_limit(id)
   live rematch_id = await Server.rematches.of(id)
-  live seats = Seats.of(@game)
+  live seats = seats_of(@game)
 
   <title>"{@seats.headline(@game.status)} · {@game.west} and {@game.east}"</title>
   <header>

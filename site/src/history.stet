@@ -1,9 +1,9 @@
 // What has happened in a game so far. `positions` has the start, and then one for each move.
 import ../../share/farms { Coins }
 import ../../share/grid { Side }
+import ../../share/narration
 import ../../share/position { Move, Position, mover, round_count }
-import ./narration
-import ./seats { Seats }
+import ../../share/seats { Seats }
 
 pub fn positions_of(moves: [Move]) -> List<Position> {
   var positions: List<Position> = [Position()]

@@ -4,14 +4,14 @@ import ../../src/requests
 import ./ask_button { AskButton }
 import ./game_card { GameCards }
 import ./layout { Shell }
-import ./seats { Seats }
+import ./seating { seats_of }
 
 const page_size = 6
 
 view HomeScreen(finished: Size = page_size) at "/" in Shell {
   live listed = await Server.lobby.list(finished)
   live has_asked = await Server.requests.has_asked()
-  live waiting_count = @listed.going.count(game => Seats.of(game).is_my_move(game.status))
+  live waiting_count = @listed.going.count(game => seats_of(game).is_my_move(game.status))
 
   if @waiting_count > 0 { <title>"({@waiting_count}) Your move"</title> }
   <header>

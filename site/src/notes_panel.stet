@@ -2,8 +2,8 @@
 import icons { Icon }
 import widgets/relative_time { RelativeTime }
 import ../../share/note_room { most_notes_each, no_room_left }
+import ../../share/seats { Seats }
 import ../../src/notes
-import ./seats { Seats }
 
 pub view NotesPanel(game_id: Text, seats: Seats) {
   live passed = Server.notes.list(game_id)

@@ -5,10 +5,10 @@ import storage
 import widgets/dialog
 import ../../share/grid { Side }
 import ../../share/position { Move, position_after, replay }
+import ../../share/seats { Seats }
 import ../../share/status { Status }
 import ./computer { Level }
 import ./layout { Shell }
-import ./seats { Seats }
 import ./table { Choice, GameTable }
 
 data Practice { level: Level = :steady, my_side: Side = :west, moves: List<Move> = [] }

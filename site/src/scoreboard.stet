@@ -1,9 +1,9 @@
 // Each country's coins, and what its next harvest would be.
 import ../../share/grid { Side }
 import ../../share/position { Position }
+import ../../share/seats { Seats }
 import ../../share/status { Status }
 import ./map { Emblem }
-import ./seats { Seats }
 
 pub view Scoreboard(seats: Seats, position: Position, status: Status) {
   <div class="scoreboard">

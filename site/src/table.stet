@@ -1,11 +1,11 @@
 // A game laid out to be played or watched: the map, with the scores and the history beside it.
 import ../../share/position { Move }
+import ../../share/seats { Seats }
 import ../../share/status { Status }
 import ./board { BoardButtons }
 import ./history { Chronicle, HarvestChart, positions_of }
 import ./map { MapPicture }
 import ./scoreboard { Scoreboard }
-import ./seats { Seats }
 import ./turn_panel { LookingBack, Proposal, TurnSummary }
 
 // A move, and the turn that it was chosen for.

@@ -1,10 +1,10 @@
 // What's beside the map: how the game stands, what a chosen move would do, or an earlier move.
 import icons { Icon }
 import ../../share/grid { Side }
+import ../../share/narration
 import ../../share/position { Move, Position, round_count }
+import ../../share/seats { Seats }
 import ../../share/status { Status }
-import ./narration
-import ./seats { Seats }
 
 pub view TurnSummary(seats: Seats, status: Status, now: Position, previous: Position?, on.replay) {
   <header>

@@ -1,5 +1,5 @@
-import ../../share/position { move_of, position_of }
-import ../../share/river { square }
+import ./position { move_of, position_of }
+import ./river { square }
 
 const bos_view = Seats { west: "Ann", east: "Bo", mine: :east }
 

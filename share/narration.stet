@@ -1,7 +1,7 @@
 // Puts moves and squares into words.
-import ../../share/farms { Farm }
-import ../../share/grid { Square }
-import ../../share/position { Move, Position, mover }
+import ./farms { Farm }
+import ./grid { Square }
+import ./position { Move, Position, mover }
 import ./seats { Seats }
 
 pub fn command(move: Move) -> Text {

@@ -1,14 +1,9 @@
 // Who is playing each side, and how to speak of them to the person who is looking.
-import ../../share/grid { Side }
-import ../../share/status { Status }
-import ../../src/games { ShownGame }
+import ./grid { Side }
+import ./status { Status }
 
 // `mine` is none for a spectator.
 pub data Seats { west: Text, east: Text, mine: Side? }
-
-pub fn Seats.of(game: ShownGame) -> Seats {
-  Seats { west: game.west, east: game.east, mine: game.my_side }
-}
 
 pub fn Seats.name(self, side: Side) -> Str {
   if side is :west { @west } else { @east }

@@ -1,0 +1,7 @@
+// The seats of a game that the server has sent.
+import ../../share/seats { Seats }
+import ../../src/games { ShownGame }
+
+pub fn seats_of(game: ShownGame) -> Seats {
+  Seats { west: game.west, east: game.east, mine: game.my_side }
+}
