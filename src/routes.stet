@@ -4,6 +4,7 @@ import server/http
 import ./account
 import ./account_mail
 import ./endings
+import ./game_mail
 import ./games
 import ./lobby
 import ./notes
@@ -38,6 +39,7 @@ pub fn add(edit router: backend.Router) {
   backend.add_sign_out(edit router, database)
   router.background(() => account_mail.send_codes(database))
   router.background(() => account_mail.send_links(database))
+  router.background(() => game_mail.send_all())
 }
 
 // Says who sent each request.

@@ -7,6 +7,7 @@ import server/store
 import ../share/grid { Side }
 import ../share/position
 import ./game_changes { ends_fairly, keeps_record, keeps_time, moves_fairly }
+import ./outbox
 import ./saved_game { Game }
 import ./roles { Role }
 
@@ -80,6 +81,10 @@ pub State is saved_state.Stored {
   keeps_members = true
   keeps_jobs = true
   staff_role = Role.host.rank()  // The lowest rank for an export that takes `Staff`.
+
+  fn add_to_change(before: State, edit after: State, edit tx: saved_state.Tx) {
+    outbox.follow_games(before, edit after, edit tx)
+  }
 
   // This runs after every change, whichever mutation, job or sign-up made it. If a rule is broken,
   // nothing is saved. state.tests breaks each one on purpose.

@@ -1,0 +1,46 @@
+// Sends the emails in the outbox.
+import error
+import smtp
+import server/jobs { Queue }
+import server/mail
+import ../share/seats { Seats }
+import ./account
+import ./emails { Email }
+import ./letters { Letter }
+import ./mail_settings
+import ./outbox { Outbox }
+import ./state { database, State }
+
+// Runs until the server stops. An outage of three days has to be outlasted, so this allows a
+// fourth.
+pub fn send_all() {
+  Outbox {}.run_calls(database, :one_peer, send, options: jobs.Options { give_up: :after(96h) })
+}
+
+// If this fails, it's called again later. Bad settings fail it too, so that the outbox of a server
+// that has none doesn't grow for ever.
+fn send(job: jobs.Job<Email>) {
+  (mailer, site_url) = (mail_settings.mailer(), mail_settings.site_url())
+  email = job.value
+  game = database.state().games.get(email.game_id) else panic("no game is removed")
+  reader = database.members().get(game.player(email.reader)) else return
+  address = smtp.Address.parse_international(reader.name)
+    else fail jobs.give_up(error.other("a player's address can't be mailed"))
+
+  letter = letter_for(database.state(), email, site_url)
+  message = smtp.Mail {
+    sender: smtp.Mailbox { name: "", address: mailer.sender },
+    to: [smtp.Mailbox { name: "", address }],
+    subject: letter.subject,
+    text: letter.text,
+  }
+
+  // The key lets a mailbox hide a second copy.
+  jobs.require_sent(mail.try_send_smtp(mailer.relay, job.idempotency_key, message))
+}
+
+pub fn letter_for(db: State, email: Email, site_url: Href) -> Letter {
+  game = db.games.get(email.game_id) else panic("no game is removed")
+  (west, east) = (account.name_of(db, game.west_id), account.name_of(db, game.east_id))
+  letters.write(email, game, Seats { west, east, mine: email.reader }, site_url)
+}
