@@ -1,9 +1,13 @@
 // The emails about a game, and when each is due.
 import json { Json }
 import ../share/grid { Side }
+import ../share/position { mover }
 import ./saved_game { Game }
 
 pub table EmailKind | title: Str {
+  your_move         | "Your move"
+  last_day          | "Last day"
+  time_is_up        | "Time is up"
   game_over         | "Game over"
 }
 
@@ -13,3 +17,27 @@ pub EmailKind is Json
 // each try. `turn` is how many moves had been made when it fell due.
 pub data Email { game_id: Text, turn: Int, reader: Side, kind: EmailKind }
 pub Email is Json { is_saved = true }
+
+// So that people who are playing live aren't pestered.
+const grace = 15m
+
+pub fn first_due_at(game: Game) -> Moment { game.moved_at + grace }
+
+// When the next email about this turn falls due, if any is still to come.
+pub fn next_due_at(game: Game, now: Moment) -> Moment? {
+  times = [some(first_due_at(game)), game.last_day(), game.deadline()]
+  times.filter_map(time => time).first_where(time => time > now)
+}
+
+// The latest email to have fallen due to this player, about the game as it is. No other may go.
+pub fn latest(game: Game, reader: Side, now: Moment) -> EmailKind? {
+  if game.is_over() { return :game_over }
+  if game.is_late(now) { return :time_is_up }
+  if reader != mover(game.moves.size) { return none }
+  if game.has_reached_last_day(now) { return :last_day }
+  if now >= first_due_at(game) { :your_move } else { none }
+}
+
+pub fn Email.is_current(self, game: Game, now: Moment) -> Bool {
+  @turn == game.moves.size and latest(game, @reader, now) == @kind
+}

@@ -3,6 +3,7 @@ import error
 import smtp
 import server/jobs { Queue }
 import server/mail
+import server/members { Member, Members }
 import ../share/seats { Seats }
 import ./account
 import ./emails { Email }
@@ -21,13 +22,12 @@ pub fn send_all() {
 // that has none doesn't grow for ever.
 fn send(job: jobs.Job<Email>) {
   (mailer, site_url) = (mail_settings.mailer(), mail_settings.site_url())
-  email = job.value
-  game = database.state().games.get(email.game_id) else panic("no game is removed")
-  reader = database.members().get(game.player(email.reader)) else return
-  address = smtp.Address.parse_international(reader.name)
-    else fail jobs.give_up(error.other("a player's address can't be mailed"))
+  (address, letter) = prepare(job.value, site_url) else {
+    // If the clock has been set back since this fell due, it isn't stale, but early.
+    if Clock.now() < job.added_at { fail jobs.again_in(30s) }
+    return
+  }
 
-  letter = letter_for(database.state(), email, site_url)
   message = smtp.Mail {
     sender: smtp.Mailbox { name: "", address: mailer.sender },
     to: [smtp.Mailbox { name: "", address }],
@@ -35,8 +35,27 @@ fn send(job: jobs.Job<Email>) {
     text: letter.text,
   }
 
-  // The key lets a mailbox hide a second copy.
-  jobs.require_sent(mail.try_send_smtp(mailer.relay, job.idempotency_key, message))
+  // The key lets a mailbox hide a second copy. A slow relay may leave time for a move, so this
+  // asks again at the last moment.
+  jobs.require_sent(mail.try_send_smtp_if(mailer.relay, job.idempotency_key, message, () => {
+    prepare(job.value, site_url) is not none
+  }))
+}
+
+// Returns none if the email shouldn't be sent now.
+fn prepare(email: Email, site_url: Href) -> (smtp.Address, Letter)? {
+  db = database.state()
+  reader = try recipient(db, database.members(), email, Clock.now())
+  address = smtp.Address.parse_international(reader.name)
+    else fail jobs.give_up(error.other("a player's address can't be mailed"))
+
+  (address, letter_for(db, email, site_url))
+}
+
+fn recipient(db: State, accounts: Members, email: Email, now: Moment) -> Member? {
+  game = try db.games.get(email.game_id)
+  if not email.is_current(game, now) { return none }
+  accounts.get(game.player(email.reader))
 }
 
 pub fn letter_for(db: State, email: Email, site_url: Href) -> Letter {

@@ -1,6 +1,8 @@
 // Puts an email about a game into words. It's given no notes and no addresses, so it can't tell any.
+import time
 import ../share/grid { Side }
-import ../share/position { Position }
+import ../share/narration
+import ../share/position { Position, mover, position_after, round_count }
 import ../share/seats { Seats }
 import ./emails { Email }
 import ./saved_game { Game }
@@ -9,6 +11,9 @@ pub data Letter { subject: Text, text: Text }
 
 pub fn write(email: Email, game: Game, seats: Seats, site_url: Href) -> Letter {
   news = match email.kind {
+    :your_move => your_move(game, seats)
+    :last_day => ["It's still your move, and this is your last day.", deadline(game, seats, "run out")]
+    :time_is_up => [deadline(game, seats, "ran out"), way_out(game, seats)]
     :game_over => [ending(game, seats), coins(game.position(), seats)]
   }
 
@@ -26,6 +31,37 @@ pub fn write(email: Email, game: Game, seats: Seats, site_url: Href) -> Letter {
       {settings_link}
 
       """,
+  }
+}
+
+fn your_move(game: Game, seats: Seats) -> List<Text> {
+  now = game.position()
+  turn = "It's your move, in round {now.round()} of {round_count}."
+  if game.moves.is_empty() { return [turn, coins(now, seats)] }
+
+  last_move = narration.news(seats, position_after(game.moves[..game.moves.size - 1]), now)
+  [turn, last_move, coins(now, seats), deadline(game, seats, "run out")]
+}
+
+fn deadline(game: Game, seats: Seats, verb: Str) -> Text {
+  runs_out_at = game.deadline() else panic("this is only said of a turn that has a deadline")
+  "{seats.whose(mover(game.moves.size))} seven days to move {verb} at {in_utc(runs_out_at)}."
+}
+
+fn in_utc(moment: Moment) -> Text {
+  (date, clock) = (time.date(moment), time.time_of_day(moment))
+  day = "{time.month_names[date.month - 1]} {date.day}, {date.year}"
+  "{clock.hour.zero_pad(2)}:{clock.minute.zero_pad(2)} UTC on {day}"
+}
+
+// What the reader can do about a move that's late.
+fn way_out(game: Game, seats: Seats) -> Text {
+  late = mover(game.moves.size)
+  if seats.mine == late { return "You can still move, until {seats.who(late.other())} ends the game." }
+  if game.has_moved(late) {
+    "You can claim the win, or keep waiting."
+  } else {
+    "You can call the game off, or keep waiting."
   }
 }
 

@@ -4,7 +4,7 @@ import server/saved_state { Tx }
 import ../share/grid { Side }
 import ./emails { Email }
 import ./saved_game { Game }
-import ./state { State }
+import ./state { database, Reminder, State }
 
 // A job's owner is the person whom it's for.
 pub data Outbox {}
@@ -14,14 +14,17 @@ pub Outbox is jobs.Queue {
   Value = Email
 }
 
-// This is part of every change, so no way of ending a game can leave its email out.
+// This is part of every change, so no way of starting, moving in or ending a game can leave it out.
 pub fn follow_games(before: State, edit after: State, edit tx: Tx) {
   for (id, game) in changed_games(before, after) {
-    if not game.is_over() { continue }
+    if not game.is_over() {
+      after.reminders.put(id, Reminder { due_at: emails.first_due_at(game) })
+      continue
+    }
+
+    after.reminders.remove(id)
     for reader in Side.all {
-      if game.player(reader) != tx.user_id {
-        post(edit tx, game, Email { game_id: id, turn: game.moves.size, reader, kind: :game_over })
-      }
+      if game.player(reader) != tx.user_id { post(edit tx, id, game, reader) }
     }
   }
 }
@@ -36,6 +39,22 @@ fn changed_games(before: State, after: State) -> List<(Text, Game)> {
   found
 }
 
-fn post(edit tx: Tx, game: Game, email: Email) {
-  Outbox {}.add(edit tx, game.player(email.reader), email)
+// Runs until the server stops.
+pub fn remind_when_due() {
+  jobs.when_due(database, db => db.reminders.times(it => it.due), remind)
+}
+
+// If this runs late, as after the server has been down, it skips to the turn's latest emails.
+fn remind(edit db: State, edit tx: Tx, id: Str) {
+  due_at = db.reminders.get(id)?.due_at else return
+  if tx.now < due_at { return }
+
+  game = db.games.get(id) else panic("no game is removed")
+  for reader in Side.all { post(edit tx, id, game, reader) }
+  db.reminders.put(id, Reminder { due_at: emails.next_due_at(game, tx.now) })
+}
+
+fn post(edit tx: Tx, game_id: Str, game: Game, reader: Side) {
+  kind = emails.latest(game, reader, tx.now) else return
+  Outbox {}.add(edit tx, game.player(reader), Email { game_id, turn: game.moves.size, reader, kind })
 }

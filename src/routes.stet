@@ -8,6 +8,7 @@ import ./game_mail
 import ./games
 import ./lobby
 import ./notes
+import ./outbox
 import ./pairing
 import ./people
 import ./rematches
@@ -39,6 +40,7 @@ pub fn add(edit router: backend.Router) {
   backend.add_sign_out(edit router, database)
   router.background(() => account_mail.send_codes(database))
   router.background(() => account_mail.send_links(database))
+  router.background(() => outbox.remind_when_due())
   router.background(() => game_mail.send_all())
 }
 

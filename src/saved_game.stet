@@ -62,6 +62,13 @@ pub fn Game.deadline(self) -> Moment? {
 
 pub fn Game.is_late(self, now: Moment) -> Bool { @deadline() is some(deadline) and now >= deadline }
 
+// When the last of those days begins.
+pub fn Game.last_day(self) -> Moment? { @deadline().map(_ => @moved_at + 144h) }
+
+pub fn Game.has_reached_last_day(self, now: Moment) -> Bool {
+  @last_day() is some(start) and now >= start
+}
+
 pub fn Game.position(self) -> Position { position_after(@moves) }
 
 pub fn Game.status(self) -> Status {

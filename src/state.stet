@@ -51,6 +51,15 @@ pub NoteIndexes is store.Indexes<(Text, Int), Private<Note>> {
   }
 }
 
+// When the next email about a game's turn falls due, or none once the last has.
+pub data Reminder { due_at: Moment? }
+
+pub data ReminderIndexes { due: store.Due }
+
+pub ReminderIndexes is store.Indexes<Text, Reminder> {
+  fn add_keys(edit self, _game_id: Text, reminder: Reminder) { @due.add(reminder.due_at) }
+}
+
 pub type State {
   // By user id. Show these to others, by `account.name_of`, and not email addresses.
   pub names: store.Table<Text, SavedName> = store.Table(),
@@ -61,6 +70,9 @@ pub type State {
 
   // By game id, and then in order. A note's owner is its game.
   pub notes: store.Table<(Text, Int), Private<Note>, store.InMemory, NoteIndexes> = store.Table(),
+
+  // By id, for each game that's going. They're kept apart so that mail never has to edit a game.
+  pub reminders: store.Table<Text, Reminder, store.InMemory, ReminderIndexes> = store.Table(),
 }
 
 pub State is store.Tables
@@ -89,7 +101,7 @@ pub State is saved_state.Stored {
   // This runs after every change, whichever mutation, job or sign-up made it. If a rule is broken,
   // nothing is saved. state.tests breaks each one on purpose.
   fn rules(before: State, after: State, edit tx: saved_state.Tx) {
-    State { names, games, requests, notes } = after
+    State { names, games, requests, notes, reminders: _ } = after
     is_host = tx.role >= Role.host.rank()
 
     only_own_name = names.all_changes(before.names, (member_id, _, _) => member_id == tx.user_id)
