@@ -1,5 +1,6 @@
 // Saves each email about a game as it falls due. game_mail.stet sends them.
 import server/jobs
+import server/rules
 import server/saved_state { Tx }
 import ../share/grid { Side }
 import ./emails { Email }
@@ -18,7 +19,7 @@ pub Outbox is jobs.Queue {
 pub fn follow_games(before: State, edit after: State, edit tx: Tx) {
   for (id, game) in changed_games(before, after) {
     if not game.is_over() {
-      after.reminders.put(id, Reminder { due_at: emails.first_due_at(game) })
+      after.reminders.put(id, first_reminder(game))
       continue
     }
 
@@ -41,8 +42,18 @@ fn changed_games(before: State, after: State) -> List<(Text, Game)> {
 
 // Runs until the server stops.
 pub fn remind_when_due() {
+  database.change(rules.no_caller(), (edit db, edit _) => adopt_earlier_games(edit db))
   jobs.when_due(database, db => db.reminders.times(it => it.due), remind)
 }
+
+// A game that was saved by a release without emails has no reminder.
+fn adopt_earlier_games(edit db: State) {
+  for (id, game) in db.games.all_by(it => it.pair_in_play).to_list() {
+    if not db.reminders.has(id) { db.reminders.put(id, first_reminder(game)) }
+  }
+}
+
+fn first_reminder(game: Game) -> Reminder { Reminder { due_at: emails.first_due_at(game) } }
 
 // If this runs late, as after the server has been down, it skips to the turn's latest emails.
 fn remind(edit db: State, edit tx: Tx, id: Str) {
