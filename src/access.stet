@@ -2,6 +2,7 @@
 // test the user themselves.
 import calls
 import server/backend { Staff, User }
+import server/members { Member, Members }
 import server/private_rows
 import ../share/grid { Side }
 import ../share/position { mover }
@@ -53,6 +54,10 @@ pub fn own_games(db: State, user: User) -> List<(Text, Game)> {
   db.games.all_with_key(it => it.player, user.id).to_list()
 }
 
+pub fn own_games_in_play(db: State, user_id: Str) -> List<(Text, Game)> {
+  db.games.all_with_key(it => it.player_in_play, user_id).to_list()
+}
+
 // The games that other people have moved in most recently.
 pub fn others_games(db: State, user: User, most: Int) -> List<(Text, Game)> {
   var found = List<(Text, Game)>()
@@ -82,6 +87,14 @@ pub fn rematch_id(db: State, id: Str) -> Text? {
 pub fn has_asked(db: State, user: User) -> Bool { db.requests.has(user.id) }
 
 pub fn asked_at(db: State, _host: Staff, user_id: Str) -> Moment? { db.requests.get(user_id) }
+
+pub fn has_emails_on(db: State, user_id: Str) -> Bool { not db.emails_off.has(user_id) }
+
+// Returns their account if they may be emailed about their games.
+pub fn reader(db: State, accounts: Members, user_id: Str) -> Member? {
+  member = try accounts.get(user_id)
+  if member.disabled or not has_emails_on(db, user_id) { none } else { member }
+}
 
 // This is the only way for a query to look inside a note.
 pub fn notes(db: State, user_id: Str, game_id: Str) -> List<Note> {

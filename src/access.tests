@@ -8,6 +8,7 @@ import ./games { make_moves }
 import ./main { play }
 import ./pairing { paired }
 import ./people { id_of, invited }
+import ./email_switch
 import ./endings
 import ./rematches
 import ./notes
@@ -50,6 +51,7 @@ fn set_up_players(name: Str) -> Customer {
   rival.send(Server.endings.claim_win(id, Seen.of(2)))
   make_moves(rival, user, user.send(Server.rematches.start(id)), "A1 3<")
   user.send(Server.notes.send(id, "A note from {name}"))
+  user.send(Server.email_switch.set(false))
 
   // A link lasts a week at most, so this one is mailed after the clock has moved.
   admin.send(Server.people.invite("later-{name}", address_of("later-{name}"), :player))

@@ -5,6 +5,7 @@ import server/jobs { Queue }
 import server/mail
 import server/members { Member, Members }
 import ../share/seats { Seats }
+import ./access
 import ./account
 import ./emails { Email }
 import ./letters { Letter }
@@ -55,7 +56,7 @@ fn prepare(email: Email, site_url: Href) -> (smtp.Address, Letter)? {
 fn recipient(db: State, accounts: Members, email: Email, now: Moment) -> Member? {
   game = try db.games.get(email.game_id)
   if not email.is_current(game, now) { return none }
-  accounts.get(game.player(email.reader))
+  access.reader(db, accounts, game.player(email.reader))
 }
 
 pub fn letter_for(db: State, email: Email, site_url: Href) -> Letter {

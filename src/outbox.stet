@@ -3,6 +3,7 @@ import server/jobs
 import server/rules
 import server/saved_state { Tx }
 import ../share/grid { Side }
+import ./access
 import ./emails { Email }
 import ./saved_game { Game }
 import ./state { database, Reminder, State }
@@ -25,7 +26,7 @@ pub fn follow_games(before: State, edit after: State, edit tx: Tx) {
 
     after.reminders.remove(id)
     for reader in Side.all {
-      if game.player(reader) != tx.user_id { post(edit tx, id, game, reader) }
+      if game.player(reader) != tx.user_id { post(after, edit tx, id, game, reader) }
     }
   }
 }
@@ -42,15 +43,16 @@ fn changed_games(before: State, after: State) -> List<(Text, Game)> {
 
 // Runs until the server stops.
 pub fn remind_when_due() {
-  database.change(rules.no_caller(), (edit db, edit _) => adopt_earlier_games(edit db))
+  database.change(rules.no_caller(), (edit db, edit _) => {
+    for (id, game) in db.games.all_by(it => it.pair_in_play).to_list() { adopt(edit db, id, game) }
+  })
+
   jobs.when_due(database, db => db.reminders.times(it => it.due), remind)
 }
 
 // A game that was saved by a release without emails has no reminder.
-fn adopt_earlier_games(edit db: State) {
-  for (id, game) in db.games.all_by(it => it.pair_in_play).to_list() {
-    if not db.reminders.has(id) { db.reminders.put(id, first_reminder(game)) }
-  }
+fn adopt(edit db: State, id: Str, game: Game) {
+  if not db.reminders.has(id) { db.reminders.put(id, first_reminder(game)) }
 }
 
 fn first_reminder(game: Game) -> Reminder { Reminder { due_at: emails.first_due_at(game) } }
@@ -61,11 +63,23 @@ fn remind(edit db: State, edit tx: Tx, id: Str) {
   if tx.now < due_at { return }
 
   game = db.games.get(id) else panic("no game is removed")
-  for reader in Side.all { post(edit tx, id, game, reader) }
+  for reader in Side.all { post(db, edit tx, id, game, reader) }
   db.reminders.put(id, Reminder { due_at: emails.next_due_at(game, tx.now) })
 }
 
-fn post(edit tx: Tx, game_id: Str, game: Game, reader: Side) {
+// Call this before someone's emails come back on. What has fallen due to them is then passed over,
+// even if its reminder is running late.
+pub fn catch_up(edit db: State, edit tx: Tx, user_id: Str) {
+  for (id, game) in access.own_games_in_play(db, user_id) {
+    adopt(edit db, id, game)
+    remind(edit db, edit tx, id)
+  }
+}
+
+pub fn drop_unsent(edit tx: Tx, user_id: Str) { Outbox {}.remove_for(edit tx, user_id) }
+
+fn post(db: State, edit tx: Tx, game_id: Str, game: Game, reader: Side) {
+  if access.reader(db, tx.members, game.player(reader)) is none { return }
   kind = emails.latest(game, reader, tx.now) else return
   Outbox {}.add(edit tx, game.player(reader), Email { game_id, turn: game.moves.size, reader, kind })
 }

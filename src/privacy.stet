@@ -3,6 +3,7 @@
 import server/backend { Now, Staff, User }
 import server/private_rows { Private }
 import ./account
+import ./email_switch
 import ./games { ShownGame }
 import ./lobby { Lobby }
 import ./notes
@@ -15,6 +16,7 @@ import ./state { Note, State }
 pub type Query =
   | me
   | my_name
+  | has_emails_on
   | game(id: Text)
   | may_call_off(id: Text, now: Now)
   | time_limit(id: Text, now: Now)
@@ -39,6 +41,7 @@ fn reply_to(db: State, user: User, host: Staff, query: Query) -> Reply {
   match query {
     :me => :me(account.me(user, db))
     :my_name => :text(account.my_name(user, db))
+    :has_emails_on => :yes_or_no(email_switch.is_on(user, db))
     :game(id) => :games([games.one(user, db, id)])
     :may_call_off(id, now) => :yes_or_no(games.may_call_off(user, now, db, id))
     :time_limit(id, now) => :time_limit(games.time_limit(user, now, db, id))

@@ -3,6 +3,7 @@ import server/backend
 import server/http
 import ./account
 import ./account_mail
+import ./email_switch
 import ./endings
 import ./game_mail
 import ./games
@@ -27,6 +28,7 @@ pub fn config() -> http.Config {
 // A file's add_routes serves its queries and mutations.
 pub fn add(edit router: backend.Router) {
   account.add_routes(edit router)
+  email_switch.add_routes(edit router)
   endings.add_routes(edit router)
   games.add_routes(edit router)
   lobby.add_routes(edit router)

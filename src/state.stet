@@ -24,6 +24,7 @@ pub data Note { author: Side, text: NoteText, sent_at: Moment }
 pub data GameIndexes {
   player: store.Index<Text>,
   moved_at: store.Index<Moment>,
+  player_in_play: store.Index<Text>,
   pair_in_play: store.Index<(Text, Text)>,
   rematch_of: store.Index<Text>,
 }
@@ -33,6 +34,10 @@ pub GameIndexes is store.Indexes<Text, Game> {
     @player.add(game.west_id)
     @player.add(game.east_id)
     @moved_at.add(game.moved_at)
+    if not game.is_over() {
+      @player_in_play.add(game.west_id)
+      @player_in_play.add(game.east_id)
+    }
 
     // The store refuses a second row with either key. So two people have one game going at most,
     // and a game has one rematch.
@@ -73,6 +78,9 @@ pub type State {
 
   // By id, for each game that's going. They're kept apart so that mail never has to edit a game.
   pub reminders: store.Table<Text, Reminder, store.InMemory, ReminderIndexes> = store.Table(),
+
+  // When each person who doesn't want emails about their games turned them off, by user id.
+  pub emails_off: store.Table<Text, Moment> = store.Table(),
 }
 
 pub State is store.Tables
@@ -101,7 +109,7 @@ pub State is saved_state.Stored {
   // This runs after every change, whichever mutation, job or sign-up made it. If a rule is broken,
   // nothing is saved. state.tests breaks each one on purpose.
   fn rules(before: State, after: State, edit tx: saved_state.Tx) {
-    State { names, games, requests, notes, reminders: _ } = after
+    State { names, games, requests, notes, reminders: _, emails_off } = after
     is_host = tx.role >= Role.host.rank()
 
     only_own_name = names.all_changes(before.names, (member_id, _, _) => member_id == tx.user_id)
@@ -157,6 +165,10 @@ pub State is saved_state.Stored {
       own_notes,
     )
     proved require kept_own_notes
+
+    own_switch = emails_off.all_changes(before.emails_off, (id, _, _) => id == tx.user_id)
+    kept_own_switch = tx.keeps_rule("people only switch their own emails", own_switch)
+    proved require kept_own_switch
   }
 
   // This also runs when a new release starts, so one whose rules would spoil old games can't.

@@ -22,6 +22,7 @@ fn is_allowed(user_id: Str, role: Int = 0, make_edit: fn(edit State)) -> Bool {
   before.games.insert("off", Game { ..game_of("ann", "ed"), ending: :called_off })
   before.notes.insert(("1", 0), note_in("1", :west))
   before.requests.insert("cy", Moment.epoch())
+  before.emails_off.insert("cy", Moment.epoch())
   var after = copy before, tx = saved_state.fake_tx(user_id, Moment.epoch(), role)
   make_edit(edit after)
   saved_state.run_rules(before, after, edit tx)
@@ -170,6 +171,13 @@ test "people only ask for a game for themselves" {
   expect not is_allowed("hal", host, current => current.requests.put("bo", Moment.epoch()))
   expect not is_allowed("bo", current => current.requests.remove("cy"))
   expect is_allowed("hal", host, current => current.requests.remove("cy"))
+}
+
+test "people only switch their own emails" {
+  expect is_allowed("bo", current => current.emails_off.put("bo", Moment.epoch()))
+  expect is_allowed("cy", current => current.emails_off.remove("cy"))
+  expect not is_allowed("hal", host, current => current.emails_off.put("bo", Moment.epoch()))
+  expect not is_allowed("hal", host, current => current.emails_off.remove("cy"))
 }
 
 // A start runs just `State.invariants`, from an empty State. A test can only run them after

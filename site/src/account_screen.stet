@@ -2,16 +2,19 @@
 import editing { Draft }
 import widgets/toasts
 import ../../src/account
+import ../../src/email_switch
 import ./layout { Field, Shell }
 
 view AccountScreen() at "/account" in Shell {
   live name = await Server.account.my_name()
+  live has_emails_on = await Server.email_switch.is_on()
 
   <title>"Settings"</title>
   <h1>"Settings"</h1>
   <div class="columns">
     <section><h2>"Name"</h2><NameForm name={@name}/></section>
     <section><h2>"Password"</h2><PasswordForm/></section>
+    <section><h2>"Emails"</h2><EmailSwitch is_on={@has_emails_on}/></section>
   </div>
 }
 
@@ -60,4 +63,21 @@ view PasswordForm() {
     />
     <button>"Change password"</button>
   </form>
+}
+
+view EmailSwitch(is_on: Bool) {
+  live is_shown_on = Server.email_switch.set.pending.last()?.args.is_on else is_on
+
+  <label>
+    <input
+      type="checkbox"
+      role="switch"
+      checked={@is_shown_on}
+      on.change={Server.email_switch.set(checked)}
+    />
+    "Email me about my games"
+  </label>
+  <p class="muted">
+    "You'll hear when it's your move, when time is running out, and when a game ends. Password resets are mailed either way."
+  </p>
 }
