@@ -45,12 +45,12 @@ fn send(job: jobs.Job<Email>) {
 
 // Returns none if the email shouldn't be sent now.
 fn prepare(email: Email, site_url: Href) -> (smtp.Address, Letter)? {
-  db = database.state()
-  reader = try recipient(db, database.members(), email, Clock.now())
+  (db, now) = (database.state(), Clock.now())
+  reader = try recipient(db, database.members(), email, now)
   address = smtp.Address.parse_international(reader.name)
     else fail jobs.give_up(error.other("a player's address can't be mailed"))
 
-  (address, letter_for(db, email, site_url))
+  (address, letter_for(db, email, now, site_url))
 }
 
 fn recipient(db: State, accounts: Members, email: Email, now: Moment) -> Member? {
@@ -59,8 +59,8 @@ fn recipient(db: State, accounts: Members, email: Email, now: Moment) -> Member?
   access.reader(db, accounts, game.player(email.reader))
 }
 
-pub fn letter_for(db: State, email: Email, site_url: Href) -> Letter {
+pub fn letter_for(db: State, email: Email, now: Moment, site_url: Href) -> Letter {
   game = db.games.get(email.game_id) else panic("no game is removed")
   (west, east) = (account.name_of(db, game.west_id), account.name_of(db, game.east_id))
-  letters.write(email, game, Seats { west, east, mine: email.reader }, site_url)
+  letters.write(email, game, Seats { west, east, mine: email.reader }, now, site_url)
 }

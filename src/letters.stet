@@ -9,11 +9,11 @@ import ./saved_game { Game }
 
 pub data Letter { subject: Text, text: Text }
 
-pub fn write(email: Email, game: Game, seats: Seats, site_url: Href) -> Letter {
+pub fn write(email: Email, game: Game, seats: Seats, now: Moment, site_url: Href) -> Letter {
   news = match email.kind {
     :your_move => your_move(game, seats)
-    :last_day => ["It's still your move, and this is your last day.", deadline(game, seats, "run out")]
-    :time_is_up => [deadline(game, seats, "ran out"), way_out(game, seats)]
+    :last_day => [advice(game, seats, email.reader, now), deadline(game, seats, "run out")]
+    :time_is_up => [deadline(game, seats, "ran out"), advice(game, seats, email.reader, now)]
     :game_over => [ending(game, seats), coins(game.position(), seats)]
   }
 
@@ -54,14 +54,13 @@ fn in_utc(moment: Moment) -> Text {
   "{clock.hour.zero_pad(2)}:{clock.minute.zero_pad(2)} UTC on {day}"
 }
 
-// What the reader can do about a move that's late.
-fn way_out(game: Game, seats: Seats) -> Text {
-  late = mover(game.moves.size)
-  if seats.mine == late { return "You can still move, until {seats.who(late.other())} ends the game." }
-  if game.has_moved(late) {
-    "You can claim the win, or keep waiting."
-  } else {
-    "You can call the game off, or keep waiting."
+fn advice(game: Game, seats: Seats, reader: Side, now: Moment) -> Text {
+  warning = game.warning(reader, now) else panic("this is only said once time is running out")
+  match warning {
+    :last_day => "It's still your move, and this is your last day."
+    :time_is_up => "You can still move, until {seats.who(reader.other())} ends the game."
+    :may_claim_win => "You can claim the win, or keep waiting."
+    :may_call_off => "You can call the game off, or keep waiting."
   }
 }
 

@@ -1,5 +1,6 @@
 // The games that are listed on the first screen.
-import server/backend { User }
+import server/backend { Now, User }
+import ../share/warning { Warning }
 import ./access
 import ./games { ShownGame, all_shown }
 import ./state { State }
@@ -24,4 +25,13 @@ export query list(user: User, db: State, most_finished: Size) -> Lobby {
     finished_count: finished.size,
     to_watch: all_shown(db, user.id, access.others_games(db, user, most_to_watch)),
   }
+}
+
+pub data GameWarning { key game_id: Text, warning: Warning }
+
+// An open page reruns a query that takes `now` every two seconds, so this is kept out of `list`.
+export query warnings(user: User, now: Now, db: State) -> List<GameWarning> {
+  access.own_games_in_play(db, user.id).filter_map(((game_id, game)) => {
+    GameWarning { game_id, warning: try game.warning(try game.side_of(user.id), now) }
+  })
 }

@@ -21,6 +21,7 @@ pub type Query =
   | may_call_off(id: Text, now: Now)
   | time_limit(id: Text, now: Now)
   | lobby(most_finished: Size)
+  | warnings(now: Now)
   | notes(game_id: Text)
   | in_play
   | rematch_of(id: Text)
@@ -34,6 +35,7 @@ type Reply =
   | games(List<ShownGame>)
   | time_limit(games.TimeLimit?)
   | lobby(Lobby)
+  | warnings(List<lobby.GameWarning>)
   | notes(List<notes.Note>)
   | standings(List<Standing>)
 
@@ -46,6 +48,7 @@ fn reply_to(db: State, user: User, host: Staff, query: Query) -> Reply {
     :may_call_off(id, now) => :yes_or_no(games.may_call_off(user, now, db, id))
     :time_limit(id, now) => :time_limit(games.time_limit(user, now, db, id))
     :lobby(most_finished) => :lobby(lobby.list(user, db, most_finished))
+    :warnings(now) => :warnings(lobby.warnings(user, now, db))
     :notes(game_id) => :notes(notes.list(user, db, game_id))
     :in_play => :games(pairing.in_play(host, db))
     :rematch_of(id) => :text(rematches.of(user, db, id))

@@ -1,9 +1,10 @@
 // A game, as the server saves it. Only the moves are saved, so the map and the coins can't disagree
 // with them.
 import ../share/grid { Side }
-import ../share/position { Move, Position, position_after, turn_count }
+import ../share/position { Move, Position, mover, position_after, turn_count }
 import ../share/rulebook
 import ../share/status { Status }
+import ../share/warning { Warning }
 
 // What can end a game before its last move.
 pub type Ending = resigned(Side) | called_off | timed_out(Side)
@@ -67,6 +68,14 @@ pub fn Game.last_day(self) -> Moment? { @deadline().map(_ => @moved_at + 144h) }
 
 pub fn Game.has_reached_last_day(self, now: Moment) -> Bool {
   @last_day() is some(start) and now >= start
+}
+
+// A player's card and their emails both go by this.
+pub fn Game.warning(self, side: Side, now: Moment) -> Warning? {
+  if not @has_reached_last_day(now) { return none }
+  if not @is_late(now) { return :last_day }
+  if side == mover(@moves.size) { return :time_is_up }
+  if @has_moved(side.other()) { :may_claim_win } else { :may_call_off }
 }
 
 pub fn Game.position(self) -> Position { position_after(@moves) }

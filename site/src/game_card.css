@@ -28,6 +28,7 @@
 .facts { display: flex; flex: 1; flex-direction: column; gap: 0.2rem; min-width: 0 }
 h3 { margin: 0.1rem 0 0.2rem; font-family: var(--font-heading); font-size: 1.15rem }
 h3, .score span { overflow: hidden; text-overflow: ellipsis; white-space: nowrap }
+.badge { align-self: start }
 small { margin-top: auto }
 
 .score { display: flex; gap: 0.5rem; align-items: center; margin: 0 }

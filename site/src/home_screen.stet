@@ -10,6 +10,7 @@ const page_size = 6
 
 view HomeScreen(finished: Size = page_size) at "/" in Shell {
   live listed = await Server.lobby.list(finished)
+  live warnings = await Server.lobby.warnings()
   live has_asked = await Server.requests.has_asked()
   live waiting_count = @listed.going.count(game => seats_of(game).is_my_move(game.status))
 
@@ -29,7 +30,7 @@ view HomeScreen(finished: Size = page_size) at "/" in Shell {
       </p>
     </div>
   } else {
-    <div id="going"><GameCards listed={@listed.going}/></div>
+    <div id="going"><GameCards listed={@listed.going} warnings={@warnings}/></div>
   }
 
   if @listed.finished_count > 0 {
