@@ -86,5 +86,20 @@ view RulesScreen() at "/rules" in Shell {
         <li>"Practice has no time limit."</li>
       </ul>
     </section>
+    <section id="emails">
+      <h2>"Emails"</h2>
+      <ul>
+        <li><b>"Your move"</b> " comes once it has been your turn for 15 minutes."</li>
+        <li><b>"Last day"</b> " comes after six days (144 hours), if you still haven't moved."</li>
+        <li>
+          <b>"Time is up"</b>
+          " goes to both of you after seven, and says what each can do. Before the first move there's no deadline, so only Your move is sent."
+        </li>
+        <li><b>"Game over"</b> " goes to each player who didn't end the game."</li>
+        <li>
+          "Notes and practice send nothing. To stop the emails, turn off “Email me about my games” in Settings. The seven days run whether or not an email arrives."
+        </li>
+      </ul>
+    </section>
   </div>
 }

@@ -26,6 +26,16 @@ test "the rules explain the seven days" {
   })
 }
 
+test "the rules explain the emails" {
+  play(() => {
+    tab = open_tab("/rules")
+    expect tab.texts(css("#emails b")) == ["Your move", "Last day", "Time is up", "Game over"]
+    for words in ["15 minutes", "144 hours", "Settings"] {
+      expect tab.has_text(css("#emails"), words)
+    }
+  })
+}
+
 test "a visitor who is sent a link to a game sees nothing of it until they've joined" {
   play(() => {
     (_, _, id) = new_game()
