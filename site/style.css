@@ -15,6 +15,11 @@ h1, .flow > section > h2, .columns > section > h2 { font-family: var(--font-head
 .flow > section, .columns > section { border-top: 1px solid var(--border) }
 .own-name { overflow: hidden; max-width: 10rem; text-overflow: ellipsis; white-space: nowrap }
 
+/* A host's six links would crowd the name out of a tablet's top bar. */
+@media (48rem < width < 64rem) {
+  header:has(> nav > :nth-child(6)) :is(nav svg, .own-name) { display: none }
+}
+
 .sign-in { width: 100%; max-width: 24rem; margin-inline: auto }
 .signed-out { visibility: hidden }
 .sign-in-again { width: 26rem; border: 0; background: none; box-shadow: none }

@@ -23,7 +23,6 @@ test "an admin invites someone as a host, demotes them, and disables them"
     with scenarios, test_tabs {
   play(() => {
     (office, since) = (signed_in("admin").open_tab("/"), checkpoint())
-    office.click("Your account")
     office.click("People")
     office.type("Their name", "ann")
     office.type("Their email", "ann@example.com")

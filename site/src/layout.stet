@@ -56,6 +56,7 @@ pub view Shell(children: view()) in Layout {
         }
         if @me?.is_host == true {
           <NavLink href="/host" icon={icons.handshake}>"Pair"</NavLink>
+          <NavLink href="/people" icon={icons.users}>"People"</NavLink>
         }
       </nav>
       if @me is some(me) {
@@ -81,7 +82,6 @@ view AccountMenu(me: account.Me) {
       <Avatar name={me.name}/> <span class="own-name wide-only">{me.name}</span>
     }
     <menus.MenuLink href="/account">"Settings"</menus.MenuLink>
-    if me.is_host { <menus.MenuLink href="/people">"People"</menus.MenuLink> }
     <menus.MenuItem on.click={Server.sign_out("/")}>"Sign out"</menus.MenuItem>
   </menus.Menu>
 }

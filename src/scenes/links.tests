@@ -20,6 +20,14 @@ test "the top bar leads back to a player's games, and marks the screen that they
   })
 }
 
+test "only a host's top bar has Pair and People" {
+  play(() => {
+    for_players: List<Text> = ["Games", "Practice", "Rules", "Standings"]
+    expect joined("Ann").open_tab("/").texts(css("nav a")) == for_players
+    expect signed_in("admin").open_tab("/").texts(css("nav a")) == for_players + ["Pair", "People"]
+  })
+}
+
 // Presses every link on every screen that the first one leads to, and returns their addresses.
 fn follow_every_link(tab: BrowserTab) -> List<Text> {
   var found: List<Text> = ["/"], next = 0, pressed = Set<(Text, Text?)>()
