@@ -7,6 +7,7 @@ import ../../share/grid { Side }
 import ../../share/position { Move, position_after, replay }
 import ../../share/seats { Seats }
 import ../../share/status { Status }
+import ../../src/account
 import ./computer { Level }
 import ./layout { Shell }
 import ./table { Choice, GameTable }
@@ -20,9 +21,10 @@ Practice is Json
 live saved = storage.slot("practice", Practice {}, area: :device)
 
 view PracticeScreen() at "/practice" in Shell {
+  live me = await Server.account.me()
   live game = @saved.value
   live status = Status.of(position_after(@game.moves))
-  live seats = seats_for(@game.my_side)
+  live seats = seats_for(@game.my_side, @me?.name else "Challenger")
 
   task reply {
     run while @status == :to_move(@game.my_side.other())
@@ -71,11 +73,11 @@ view PracticeScreen() at "/practice" in Shell {
   </GameTable>
 }
 
-fn seats_for(mine: Side) -> Seats {
+fn seats_for(mine: Side, name: Str) -> Seats {
   if mine is :west {
-    Seats { west: "Challenger", east: "Computer", mine }
+    Seats { west: name, east: "Computer", mine }
   } else {
-    Seats { west: "Computer", east: "Challenger", mine }
+    Seats { west: "Computer", east: name, mine }
   }
 }
 

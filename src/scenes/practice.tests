@@ -43,6 +43,15 @@ test "the game lasts through signing in and out" {
   })
 }
 
+test "someone who is signed in is called by their name, on either bank" {
+  play(() => {
+    tab = joined("Ann").open_tab("/practice")
+    expect tab.texts(css(".country h2")) == ["Ann", "Computer"]
+    tab.click("New game")
+    expect tab.texts(css(".country h2")) == ["Computer", "Ann"]
+  })
+}
+
 test "a new game swaps the banks, and the computer moves once though two tabs are open" {
   play(() => {
     (tab, other) = (open_tab("/practice"), open_tab("/practice"))
