@@ -7,6 +7,9 @@ import ./state { State }
 export query is_on(user: User, db: State) -> Bool { access.has_emails_on(db, user.id) }
 
 export mutation set(edit db: State, edit tx: Tx, is_on: Bool) {
+  claim succeeds and db.emails_off.has((old tx).user_id) == not is_on
+  claim identical(db, State { ..old db, emails_off: db.emails_off, reminders: db.reminders })
+
   if is_on {
     outbox.catch_up(edit db, edit tx, copy tx.user_id)
     db.emails_off.remove(tx.user_id)

@@ -4,6 +4,7 @@ import smtp
 import server/jobs { Queue }
 import server/mail
 import server/members { Member, Members }
+import server/saved_state
 import ../share/seats { Seats }
 import ./access
 import ./account
@@ -22,6 +23,19 @@ pub fn send_all() {
 // If this fails, it's called again later. Bad settings fail it too, so that the outbox of a server
 // that has none doesn't grow for ever.
 fn send(job: jobs.Job<Email>) {
+  // What leaves is what has just been prepared, and it goes to that one address.
+  claim before mail.try_send_smtp_if(_, _, sent) {
+    last prepare(job.value, _) returned some((to, written))
+      and sent.to.size == 1
+      and sent.to[0].address == to
+      and sent.cc.is_empty()
+      and sent.bcc.is_empty()
+      and sent.subject == written.subject
+      and sent.text == written.text
+  }
+
+  claim never uses saved_state.Database.change
+
   (mailer, site_url) = (mail_settings.mailer(), mail_settings.site_url())
   (address, letter) = prepare(job.value, site_url) else {
     // If the clock has been set back since this fell due, it isn't stale, but early.
@@ -45,6 +59,12 @@ fn send(job: jobs.Job<Email>) {
 
 // Returns none if the email shouldn't be sent now.
 fn prepare(email: Email, site_url: Href) -> (smtp.Address, Letter)? {
+  claim if succeeds and result is some((to, letter)) {
+    last recipient(_, _, email, _) returned some(member)
+      and smtp.Address.parse_international(member.name) == some(to)
+      and last letter_for(_, email, _, _) returned letter
+  }
+
   (db, now) = (database.state(), Clock.now())
   reader = try recipient(db, database.members(), email, now)
   address = smtp.Address.parse_international(reader.name)
@@ -53,7 +73,18 @@ fn prepare(email: Email, site_url: Href) -> (smtp.Address, Letter)? {
   (address, letter_for(db, email, now, site_url))
 }
 
-fn recipient(db: State, accounts: Members, email: Email, now: Moment) -> Member? {
+pub fn recipient(db: State, accounts: Members, email: Email, now: Moment) -> Member? {
+  claim if db.games.row(email.game_id) is some(saved) {
+    spec player_id = if email.reader == :west { saved.west_id } else { saved.east_id }
+    spec is_wanted = email.turn == saved.moves.size
+      and emails.is_true(email.kind, saved, email.reader, now)
+      and not db.emails_off.has(player_id)
+      and accounts.get(player_id)?.disabled == false
+    result == (if is_wanted { accounts.get(player_id) } else { none })
+  } else {
+    result is none
+  }
+
   game = try db.games.get(email.game_id)
   if not email.is_current(game, now) { return none }
   access.reader(db, accounts, game.player(email.reader))

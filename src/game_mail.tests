@@ -15,5 +15,8 @@ pub fn titles(since: Checkpoint, name: Str) -> List<Text> {
 // The lines of their latest email that come before its links.
 pub fn news(since: Checkpoint, name: Str) -> List<Text> {
   latest = copy inbox(since, name).last() else panic("{name} has no email")
-  latest.body.cut_text("Open the game:").0.lines().filter(it => not it.is_blank()).map(it => Text(it))
+  latest.body.cut_text("Open the game:").0
+    .lines()
+    .filter(it => not it.is_blank())
+    .map(it => Text(it))
 }

@@ -1,4 +1,5 @@
-// Puts an email about a game into words. It's given no notes and no addresses, so it can't tell any.
+// Puts an email about a game into words. It's given no notes and no addresses, so it can't tell
+// any.
 import time
 import ../share/grid { Side }
 import ../share/narration
@@ -72,8 +73,7 @@ fn ending(game: Game, seats: Seats) -> Text {
       "All twelve rounds have been played. {seats.headline(status)}, with {score}."
     }
     :drawn => "All twelve rounds have been played. It's a draw, so nobody won."
-    :resigned(side) | :timed_out(side) =>
-      "{seats.headline(status)}. {seats.who(side.other())} won."
+    :resigned(side) | :timed_out(side) => "{seats.headline(status)}. {seats.who(side.other())} won."
     :called_off => "The game was called off, and it counts for nobody."
     :to_move(_) => panic("Game over is only sent about a game that's over")
   }

@@ -31,6 +31,12 @@ pub data GameWarning { key game_id: Text, warning: Warning }
 
 // An open page reruns a query that takes `now` every two seconds, so this is kept out of `list`.
 export query warnings(user: User, now: Now, db: State) -> List<GameWarning> {
+  claim succeeds and every shown in result {
+    db.games.row(shown.game_id) is some(saved)
+      and saved.side_of(user.id) is some(side)
+      and saved.warning(side, now) == some(shown.warning)
+  }
+
   access.own_games_in_play(db, user.id).filter_map(((game_id, game)) => {
     GameWarning { game_id, warning: try game.warning(try game.side_of(user.id), now) }
   })

@@ -18,6 +18,8 @@ pub Outbox is jobs.Queue {
 
 // This is part of every change, so no way of starting, moving in or ending a game can leave it out.
 pub fn follow_games(before: State, edit after: State, edit tx: Tx) {
+  claim identical(after, State { ..old after, reminders: after.reminders })
+
   for (id, game) in changed_games(before, after) {
     if not game.is_over() {
       after.reminders.put(id, first_reminder(game))
@@ -52,6 +54,8 @@ pub fn remind_when_due() {
 
 // A game that was saved by a release without emails has no reminder.
 fn adopt(edit db: State, id: Str, game: Game) {
+  claim identical(db, State { ..old db, reminders: db.reminders })
+
   if not db.reminders.has(id) { db.reminders.put(id, first_reminder(game)) }
 }
 
@@ -59,6 +63,8 @@ fn first_reminder(game: Game) -> Reminder { Reminder { due_at: emails.first_due_
 
 // If this runs late, as after the server has been down, it skips to the turn's latest emails.
 fn remind(edit db: State, edit tx: Tx, id: Str) {
+  claim identical(db, State { ..old db, reminders: db.reminders })
+
   due_at = db.reminders.get(id)?.due_at else return
   if tx.now < due_at { return }
 
@@ -70,6 +76,8 @@ fn remind(edit db: State, edit tx: Tx, id: Str) {
 // Call this before someone's emails come back on. What has fallen due to them is then passed over,
 // even if its reminder is running late.
 pub fn catch_up(edit db: State, edit tx: Tx, user_id: Str) {
+  claim identical(db, State { ..old db, reminders: db.reminders })
+
   for (id, game) in access.own_games_in_play(db, user_id) {
     adopt(edit db, id, game)
     remind(edit db, edit tx, id)
@@ -81,5 +89,10 @@ pub fn drop_unsent(edit tx: Tx, user_id: Str) { Outbox {}.remove_for(edit tx, us
 fn post(db: State, edit tx: Tx, game_id: Str, game: Game, reader: Side) {
   if access.reader(db, tx.members, game.player(reader)) is none { return }
   kind = emails.latest(game, reader, tx.now) else return
-  Outbox {}.add(edit tx, game.player(reader), Email { game_id, turn: game.moves.size, reader, kind })
+  Outbox {}.add(edit tx, game.player(reader), Email {
+    game_id,
+    turn: game.moves.size,
+    reader,
+    kind,
+  })
 }

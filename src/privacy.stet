@@ -1,9 +1,13 @@
-// Proves that a game's notes make no difference to what anyone but its players is told, even an
-// admin. Nothing calls this code. Add a case to `Query` for each new query that takes `db`.
+// Proves that a game's notes make no difference to any email, or to what anyone but its players is
+// told, even an admin. Nothing calls this code. Add a case to `Query` for each new query that takes
+// `db`.
 import server/backend { Now, Staff, User }
+import server/members { Members }
 import server/private_rows { Private }
 import ./account
 import ./email_switch
+import ./emails { Email }
+import ./game_mail
 import ./games { ShownGame }
 import ./lobby { Lobby }
 import ./notes
@@ -96,4 +100,25 @@ pub fn a_note_changes_no_reply(
 
   after = outcome(() => reply_to(db, user, host, query))
   proof_only(identical(before, after))
+}
+
+// Adding, changing or removing any note changes neither who gets an email nor what it says.
+pub fn a_note_changes_no_email(
+  edit db: State,
+  accounts: Members,
+  email: Email,
+  now: Moment,
+  site_url: Href,
+  key: (Text, Int),
+  other_note: Private<Note>?,
+) -> ProofOnly<Bool> fails nothing {
+  claim result
+
+  reader = game_mail.recipient(db, accounts, email, now)
+  letter = game_mail.letter_for(db, email, now, site_url)
+  if other_note is some(note) { db.notes.put(key, note) } else { db.notes.remove(key) }
+  proof_only(
+    identical(reader, game_mail.recipient(db, accounts, email, now))
+      and identical(letter, game_mail.letter_for(db, email, now, site_url)),
+  )
 }

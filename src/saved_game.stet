@@ -72,6 +72,16 @@ pub fn Game.has_reached_last_day(self, now: Moment) -> Bool {
 
 // A player's card and their emails both go by this.
 pub fn Game.warning(self, side: Side, now: Moment) -> Warning? {
+  spec user_id = if side == :west { @west_id } else { @east_id }
+  claim (result is not none) == (@is_going() and @moves.size >= 1 and now >= @moved_at + 144h)
+  claim if result is not none { (result == some(:last_day)) == (now < @moved_at + 168h) }
+
+  // Nobody is offered what they would be refused, and nobody who is waiting is told that they're
+  // late.
+  claim (result == some(:may_claim_win)) == @may_be_claimed_by(user_id, now)
+  claim (result == some(:may_call_off)) == (@moves.size == 1 and @has_kept_waiting(user_id, now))
+  claim if result == some(:may_call_off) { @may_be_called_off_by(user_id, false, now) }
+
   if not @has_reached_last_day(now) { return none }
   if not @is_late(now) { return :last_day }
   if side == mover(@moves.size) { return :time_is_up }
