@@ -1,13 +1,14 @@
 // Emails about games, when the relay or the server has been down.
+import calls { Seen }
 import server/scenarios { checkpoint, kill, move_clock, now, send_sigterm, set_peer, start, wait }
 import ../../share/position { moves_of, whole_game }
-import ../account { signed_in }
+import ../account { joined }
 import ../earlier_release { save_as_earlier_release }
 import ../endings
 import ../game_mail { inbox, news, titles }
 import ../games { make_moves }
 import ../main { play, play_unstarted }
-import ../pairing { new_game }
+import ../pairing { new_game, paired }
 import ../saved_game { Game }
 
 with scenarios
@@ -53,6 +54,35 @@ test "an email outlasts three days without a relay, and a restart" {
     set_peer("smtp", :ok)
     wait(15m)
     expect titles(since, "Bo") == ["Game over"]
+  })
+}
+
+test "once the relay is back, a new email doesn't wait for the retries of older ones" {
+  play(() => {
+    ((ann, bo, id), since, _) = (new_game(), checkpoint(), joined("Cy"))
+    make_moves(ann, bo, id, "A1 D1")
+    set_peer("smtp", :down)
+    ann.send(Server.endings.resign(id))
+    other = paired("Ann", "Cy")
+    wait(5h)
+    set_peer("smtp", :ok)
+    ann.send(Server.endings.call_off(other, Seen.of(0)))
+    wait(2m)
+    expect titles(since, "Cy") == ["Game over"]
+  })
+}
+
+test "a slow relay holds up no move, and gets each email once, even if the server is stopped" {
+  play(() => {
+    ((ann, bo, id), since, restarts) = (new_game(), checkpoint(), each(false, true))
+    set_peer("smtp", :slow(if restarts { 20s } else { 5m }))
+    wait(15m + 5s)
+    if restarts { start([]) }
+    began = now()
+    make_moves(ann, bo, id, "A1")
+    expect now() - began < 1000
+    wait(1h)
+    expect titles(since, "Ann") == ["Your move"] and titles(since, "Bo") == ["Your move"]
   })
 }
 
