@@ -1,10 +1,10 @@
 # The River Is the Border
 
-A land game for two friends. On your turn you build a farm, or bend the river that divides your countries. After twelve harvests, the richer country wins. A host pairs the players, who have seven days for each move, see each other's moves as they're made, can pass private notes, and can replay the game or start a rematch. There are standings, and a computer to practice against.
+A land game for two friends. On your turn you build a farm, or bend the river that divides your countries. After twelve harvests, the richer country wins. A host pairs the players, who have seven days for each move, see each other's moves as they're made, can pass private notes, and can replay the game or start a rematch. They're emailed when a game needs them, unless they turn that off. There are standings, and a computer to practice against.
 
     ADMIN_EMAIL=you@example.com ADMIN_PASSWORD=a-long-password stet run --watch
 
-Open http://127.0.0.1:8081, and sign in with those. An admin is also a host. Have a friend create an account (the code that would be mailed is printed), and start a game under **Pair**. With no settings the server still starts, but has no host, so there's only practice. Admins make other hosts under **People**, and can demote or disable each other. `stet test` runs the tests. Both commands need Node 22.15 or later.
+Open http://127.0.0.1:8081, and sign in with those. An admin is also a host. Have a friend create an account (each email is printed, including their code), and start a game under **Pair**. With no settings the server still starts, but has no host, so there's only practice. Admins make other hosts under **People**, and can demote or disable each other. `stet test` runs the tests. Both commands need Node 22.15 or later.
 
 NOTES.md has the rules, and what was decided where the brief is silent, such as when a farm is washed away.
 
@@ -20,11 +20,11 @@ NOTES.md has the rules, and what was decided where the brief is silent, such as 
 - Unless a game was ended early, its winner is the country that's richer after its 24 moves, and equal coins are a draw. Nobody loses in any other way than that, or by resigning or running out of time.
 - Whoever opens a game is sent its saved moves and that result. Its players are sent when the seven days run out, and are told that they may claim the win or call it off just when that would work. Each game that's added to the standings counts as a win, a draw or a loss by the same result.
 
-**What's accepted.** Each of these is accepted exactly when NOTES.md says, and then saves what was asked for and nothing else:
+**What's accepted.** Each of these is accepted exactly when NOTES.md says, and then saves what was asked for and nothing else, apart from the emails that follow from it:
 - A move, a resignation, a claim of a win on time, and declining or calling off a game. So a player who has waited seven days for a move can always claim the win or call the game off.
 - A host's pairing, which also ends those two people's requests, and a player's rematch, whether the game was won, drawn, resigned or lost on time.
 - A note, even once the game is over, and nobody's note ever takes away another player's room. Each player's 250 are counted by an index, and that it counts their saved notes is only tested.
-- Asking for a game, or taking that back.
+- Asking for a game, or taking that back, and turning one's emails on or off.
 
 **What's never saved.** These hold for every call that saves something, including one that's added later. The server also checks them on each save.
 - Moves are added one at a time, are legal, and are made by the player whose turn it is.
@@ -34,7 +34,13 @@ NOTES.md has the rules, and what was decided where the brief is silent, such as 
 - Only a player who has moved can resign, and only for themselves. A game is only called off by a player who hasn't moved in it, by Westmark once Eastmere is seven days late with their first move, or by a host who isn't playing.
 - Nobody loses on time unless they had moved, it had been their turn for seven days, and their opponent claimed it. Each move restarts the seven days, and nothing else does.
 - Only a game's players write its notes, under their own side, and no note is changed.
-- People only ask for a game for themselves, and only a host can remove someone else's request or set their name.
+- People only ask for a game for themselves, and only a host can remove someone else's request or set their name. Nobody changes another person's email switch.
+
+**Emails and warnings.**
+- Each try at an email about a game is addressed to one of its two players and nobody else. It goes ahead just when their switch is on, their account isn't disabled, and it's the latest email to have fallen due to them about the game as it then stands. The words of each email are only tested.
+- The rule behind the cards and the emails gives "Last day" from 144 hours until 168. After that it offers the win just when a claim would work, and to call the game off just when Eastmere is late with their first move. The first screen is only sent such warnings about its reader's own games. That it's sent all of them is only tested.
+- Scheduling an email changes no game, and the code that sends one saves nothing.
+- No note makes any difference to what an email says, or to whether one that has fallen due may go. That a note doesn't make one fall due is only tested.
 
 **What's kept private.**
 - The one function that can read notes for a query only does so for one of that game's players. The server's other code can tell how many each player has sent, but not what they say.
@@ -44,7 +50,7 @@ NOTES.md has the rules, and what was decided where the brief is silent, such as 
 ### Where the proofs stop
 - They're about calls that return. A call that panics saves nothing, and no proof rules that out for a request, though replaying moves never panics.
 - They trust Stet's store, the server's clock, and Stet's sign-in to say who is calling and in what role. They're about accounts, so they don't stop a host who plays from using a second one.
-- They begin at a query or a mutation, and end at its result. Nothing about the page is proved, though it plays by the same proved rules.
+- They begin at a query, a mutation or a job, and end at its result or at the call to the mail relay. Nothing about the page is proved, though it plays by the same proved rules.
 - They don't cover rows that another release saved. A release checks that each of those games can be replayed, and won't start otherwise, which is tested on the built server. It doesn't check that they have the same coins and winners, so a release that changes what farms pay has to see to that itself.
 
 ## What's only tested
@@ -52,16 +58,18 @@ NOTES.md has the rules, and what was decided where the brief is silent, such as 
 - That a visitor can't tell a player's name or that a game was played, that only a host can tell an email address, and that no route at all, even one that saves, tells an outsider that a note was sent.
 - That players get their notes back in order, and that a note has up to 300 characters, which is checked on every call.
 - That a name with a control character or a direction mark is refused wherever it's entered, and that one which was saved earlier is shown without them.
+- That each email is sent on time and once, through outages of the relay, restarts and crashes, and that none follows from a time when its reader's emails were off. Generated runs of moves, waits, outages and switches are compared with a plain model.
+- What each email says, that it has no one else's address, that no move waits for the relay, and that nobody else can tell how a person's switch is set.
 - That a player whose opponent is away can add two games at most, whatever they keep doing.
 - That no request panics, by a search of generated ones.
-- Several people acting at once: five races in two or three dozen orders each, and some 200 generated ones that are compared with a plain model. Also lost replies, crashes and restarts.
+- Several people acting at once: six races in up to three dozen orders each, and some 200 generated ones that are compared with a plain model. Also lost replies, crashes and restarts.
 - Which games the standings count, and their places and best scores, against a plain count.
 - That each link on the page leads to a screen that its reader can use.
 - The other lists, accounts and roles, the computer's play, and all that the page shows.
 
 ## Where things are
-- share/ has the rules of play, which the server and the page both use. Start at share/position.stet.
-- src/ is the server. src/state.stet has what it saves and the rules for that, and src/access.stet says who may do what. src/scenes/ tests the page, with a tab for each person.
+- share/ has the rules of play and the game's sentences, which the server and the page both use. Start at share/position.stet.
+- src/ is the server. src/state.stet has what it saves and the rules for that, and src/access.stet says who may do what. src/emails.stet says when each email about a game is due, src/outbox.stet saves it, src/letters.stet words it, and src/game_mail.stet sends it. src/scenes/ tests the page, with a tab for each person.
 - site/ is the page. site/src/table.stet lays out a game.
 
 The page uses Stet's look, data table, dialog, menus, toasts, avatars, icons and relative times. It leaves out the combobox, since a plain select is enough for a circle of friends, and tabs, since a game's notes and moves fit beside the map. The harvest chart is drawn by hand, as there's no part for charts.
@@ -74,5 +82,5 @@ For a hosting service, run `stet release --verify --target x86_64-linux-gnu` and
 - STET_BEHIND_PROXY=https says that a proxy in front of it handles TLS. With no proxy, as on a local network, set it to `none`. Passwords and cookies then travel unencrypted.
 - DATA is the folder that it saves in, which has to be on a disk that lasts. After the first start, set DATA_THERE=1, so that it won't start empty if that disk is missing. Back it up with `out/backup --from FOLDER --to NEW_FOLDER`, and never with cp.
 - ADMIN_EMAIL and ADMIN_PASSWORD add an admin. Use an address that's yours, since its mail can reset the password, and that hasn't joined yet, since an existing account isn't promoted. If no admin can sign in, a new address adds another.
-- SMTP is the mail relay's HOST:PORT, and SMTP_LOGIN is user:password@HOST if it needs a login. MAIL_FROM is the sender's address, and SITE_URL is where a mail's links lead.
+- SMTP is the mail relay's HOST:PORT, and SMTP_LOGIN is user:password@HOST if it needs a login. MAIL_FROM is the sender's address, and SITE_URL is where a mail's links lead. Without them, an email about a game is given up after four days, as it is if the relay stays down.
 - Anyone who can reach the server can join, and then watch games. To admit only those whom a host invites, change share/joining.stet.

@@ -34,6 +34,7 @@ fn send(job: jobs.Job<Email>) {
       and sent.text == written.text
   }
 
+  // So no answer from the relay can change a game.
   claim never uses saved_state.Database.change
 
   (mailer, site_url) = (mail_settings.mailer(), mail_settings.site_url())

@@ -43,7 +43,7 @@ fn changed_games(before: State, after: State) -> List<(Text, Game)> {
   found
 }
 
-// Runs until the server stops.
+// Gives earlier games their reminders, and then runs until the server stops.
 pub fn remind_when_due() {
   database.change(rules.no_caller(), (edit db, edit _) => {
     for (id, game) in db.games.all_by(it => it.pair_in_play).to_list() { adopt(edit db, id, game) }
