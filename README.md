@@ -37,7 +37,7 @@ NOTES.md has the rules, and what was decided where the brief is silent, such as 
 - People only ask for a game for themselves, and only a host can remove someone else's request or set their name. Nobody changes another person's email switch.
 
 **Emails and warnings.**
-- Each try at an email about a game is addressed to one of its two players and nobody else. It goes ahead just when their switch is on, their account isn't disabled, and it's the latest email to have fallen due to them about the game as it then stands. The words of each email are only tested.
+- Each try at an email about a game is addressed to one of its two players and nobody else. It only goes ahead after a check, which passes just when their switch is on, their account isn't disabled, and it's the latest email to have fallen due to them about the game as it stands. That the check is given the current rows and time is only tested, as are the email's words.
 - The rule behind the cards and the emails gives "Last day" from 144 hours until 168. After that it offers the win just when a claim would work, and to call the game off just when Eastmere is late with their first move. The first screen is only sent such warnings about its reader's own games. That it's sent all of them is only tested.
 - Scheduling an email changes no game, and the code that sends one saves nothing.
 - No note makes any difference to what an email says, or to whether one that has fallen due may go. That a note doesn't make one fall due is only tested.
