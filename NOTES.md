@@ -1,7 +1,7 @@
 # Notes
 
 ## Open questions for the owner
-There are none.
+- Should games that were drawn before farms broke ties be decided again? They aren't, since a game that's over keeps its result. So an old draw with unequal farms is still a draw, and still worth a point each.
 
 ## Rules that must always hold
 
@@ -27,7 +27,8 @@ There are none.
 - A farm never moves or changes its builder, and is only lost by being washed away.
 - After each round, and at no other time, every farm pays under the border as it is then. A farm at home pays its builder 3. A farm abroad pays its builder 1 and its new country 2.
 - Nobody loses coins that they've been paid, and nobody is ever left without a move.
-- The game ends after twelve rounds, and the richer country wins.
+- The game ends after twelve rounds, and the richer country wins. Farms only decide between equal coins.
+- A game's page, its cards, its emails and the standings all agree on who won.
 - A move is never taken back or made twice, and a game that's over never changes.
 - A game that's over keeps its coins and its winner, in every later release too.
 
@@ -48,7 +49,10 @@ There are none.
 
 ## Other rules that a user would notice
 - The countries are Westmark and Eastmere. Westmark moves first in every round, and nobody can pass.
-- Farms cost nothing, and both countries start with no coins. Equal coins at the end are a draw.
+- Farms cost nothing, and both countries start with no coins.
+- If the coins are equal after twelve rounds, the country with more farms on its side of the river *wins on farms*. They're counted on the map after the last move, whoever built them, and equal farms are a draw. Farms play no part in a game that's ended early.
+- A win on farms is an ordinary win, and adds no coins. The game, its cards and Game over say "won on farms". The game and the email also give the coins and both counts of farms, the winner's first.
+- Farms break the tie in any game whose last move is made since that rule was added, even one that began earlier. One that was already drawn stays a draw. Both go for practice too.
 - The river starts straight down the middle. It can go as far as the edge of the map.
 - The top and bottom rows are never marsh. Marsh dries out when its bend opens, but a farm that was washed away doesn't come back.
 - A shift can't be reversed on the very next turn, but can be later. A farm that's brought home pays 3 again.
