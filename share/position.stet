@@ -58,6 +58,11 @@ pub fn Position.farm_at(self, square: Square) -> Farm? {
   @farms.first_where(farm => farm.square == square)
 }
 
+// How many farms stand in a country, whoever built them.
+pub fn Position.farms_in(self, side: Side) -> Int {
+  @farms.count(farm => @river.side_of(farm.square) == side)
+}
+
 // What a harvest would pay under the border as it is now.
 pub fn Position.harvest(self) -> Coins { farms.harvest(@farms, @river) }
 

@@ -31,6 +31,26 @@ pub const whole_game = "B1 C3 A1 1< 3> D1 1> D2 A2 D3 A3 D4 A4 D5 A5 C5 5> C1 B2
 // trade a farm at the top for one at the bottom, and back, so each is paid 30 twice more.
 pub const drawn_game = "A1 D1 A2 D2 A3 D3 A4 D4 A5 D5 B1 C1 B2 C2 B3 C3 B4 C4 B5 C5 1> 5< 1< 5>"
 
+const eight_even_rounds = "A1 D1 A2 D2 A3 D3 A4 D4 A5 D5 B1 C1 B2 C2 B3 C3"
+
+// Each has 213 coins. Westmark has 11 farms to 8, though Eastmere built 10 of them.
+pub const west_on_farms = "{eight_even_rounds} 2> C5 5< B5 3> C4 C2 5>"
+
+// Each has 219 coins, and Eastmere has 12 farms to 8.
+pub const east_on_farms = "{eight_even_rounds} B5 5> C5 1< B4 2< 3< C4"
+
+// Each has 213 coins, and had 9 farms until the last move washed away Westmark's on B2.
+pub const east_by_a_flood = "{eight_even_rounds} 1> C5 2> C4 5> 2< 1< 2<"
+
+// Westmark has 209 coins to 208, though Eastmere has 10 farms to 8.
+pub const west_by_a_coin = "{eight_even_rounds} 1> 5< 1< 5> B5 1< B4 2<"
+
+// Splits a game into its first 23 moves and its last.
+pub fn cut_last_move(script: Str) -> (Text, Text) {
+  (earlier, last) = script.cut_last(' ')
+  (earlier, last else panic("a game has several moves"))
+}
+
 fn foul_after(script: Str, word: Str) -> Foul? { position_of(script).foul(move_of(word)) }
 
 test "a farm goes on an empty, dry square of one's own side" {
@@ -72,6 +92,23 @@ test "a whole game pays what was worked out by hand, and then is over" {
   expect position.coins == Coins { west: 162, east: 153 }
   expect position.is_over() and position.legal_moves().is_empty()
   expect position.foul(move_of("B5")) == some(:game_over)
+}
+
+fn farm_counts(script: Str) -> List<Int> {
+  Side.all.map(side => position_of(script).farms_in(side))
+}
+
+test "a farm counts for the country that it's in, whoever built it" {
+  expect farm_counts("") == [0, 0] and farm_counts("B1") == [1, 0]
+  expect farm_counts("B1 1<") == [0, 1]
+  expect farm_counts(west_on_farms) == [11, 8] and farm_counts(east_on_farms) == [8, 12]
+  expect position_of(west_on_farms).farms.count(farm => farm.builder is :east) == 10
+  expect farm_counts(drawn_game) == [10, 10] and farm_counts(west_by_a_coin) == [8, 10]
+}
+
+test "a farm that's washed away counts for nobody" {
+  expect farm_counts(cut_last_move(east_by_a_flood).0) == [9, 9]
+  expect farm_counts(east_by_a_flood) == [8, 9]
 }
 
 test "a list of moves with a foul in it isn't a game" { expect replay(moves_of("3> 3<")) is none }
