@@ -1,6 +1,6 @@
 // Puts moves and squares into words.
 import ./farms { Farm }
-import ./grid { Square }
+import ./grid { Side, Square }
 import ./position { Move, Position, mover }
 import ./seats { Seats }
 
@@ -39,6 +39,13 @@ fn fate(farm: Farm, before: Position, after: Position) -> Text? {
     (true, false) => "comes home"
     else => none
   }
+}
+
+// Gives the numbers behind a win on farms.
+pub fn tiebreak(last: Position, winner: Side) -> Text {
+  coins = last.coins.of(winner).with_noun("coin", "coins")
+  (more, fewer) = (last.farms_in(winner), last.farms_in(winner.other()))
+  "Each country has {coins}, and {winner.country} has {more.with_noun("farm", "farms")} to {fewer}."
 }
 
 // What the picture shows in a square, for someone who can't see it.

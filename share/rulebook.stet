@@ -86,9 +86,20 @@ pub spec fn is_game(moves: [Move]) -> Bool {
   every turn in 0..moves.size { allows(moves[..turn], moves[turn]) }
 }
 
-// The richer country wins after twelve rounds.
-pub spec fn outcome(moves: [Move]) -> Status {
+// How many of the standing farms are on a country's side of the river, whoever built them.
+pub spec fn farms_in(moves: [Move], side: Side) -> Int {
+  farms(moves).count(farm => country(moves, farm.square.row, farm.square.column) == side)
+}
+
+// The richer country wins after twelve rounds. Between equal coins, the one with more farms does,
+// unless the game was finished before farms broke ties.
+pub spec fn outcome(moves: [Move], farms_break_ties: Bool) -> Status {
   if moves.size < 24 { return :to_move(side_to_move(moves.size)) }
   lead = coins(moves, :west) - coins(moves, :east)
-  if lead > 0 { :won(:west) } else if lead < 0 { :won(:east) } else { :drawn }
+  if lead > 0 { return :won(:west) }
+  if lead < 0 { return :won(:east) }
+
+  farm_lead = farms_in(moves, :west) - farms_in(moves, :east)
+  if farms_break_ties and farm_lead > 0 { return :won_on_farms(:west) }
+  if farms_break_ties and farm_lead < 0 { :won_on_farms(:east) } else { :drawn }
 }

@@ -31,6 +31,7 @@ pub fn Seats.headline(self, status: Status) -> Text {
   match status {
     :to_move(side) => "{@whose(side)} move"
     :won(side) => "{@who(side)} won"
+    :won_on_farms(side) => "{@who(side)} won on farms"
     :drawn => "A draw"
     :resigned(side) => "{@who(side)} resigned"
     :timed_out(side) => "{@who(side)} ran out of time"

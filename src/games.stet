@@ -106,13 +106,19 @@ export mutation make_move(edit db: State, edit tx: Tx, id: Text, turn: Int, move
   claim if succeeds and found is some(saved) {
     db.games.row(id) is some(next)
       and next.moves == saved.moves + [move]
-      and db.has_only_saved(old db, id, Game { ..saved, moves: next.moves, moved_at: tx.now })
+      and db.has_only_saved(old db, id, Game {
+        ..saved,
+        moves: next.moves,
+        moved_at: tx.now,
+        farms_break_ties: true,
+      })
   }
 
   var game = access.own_game(db, tx.user_id, id)
   check_move(db, game, tx.user_id, turn, move)
   game.moves.push(move)
   game.moved_at = tx.now
+  game.farms_break_ties = true
   db.games.put(id, game)
 }
 

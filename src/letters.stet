@@ -72,6 +72,10 @@ fn ending(game: Game, seats: Seats) -> Text {
       score = "{paid.of(side).with_noun("coin", "coins")} to {paid.of(side.other())}"
       "All twelve rounds have been played. {seats.headline(status)}, with {score}."
     }
+    :won_on_farms(side) => {
+      score = narration.tiebreak(game.position(), side)
+      "All twelve rounds have been played. {seats.headline(status)}. {score}"
+    }
     :drawn => "All twelve rounds have been played. It's a draw, so nobody won."
     :resigned(side) | :timed_out(side) => "{seats.headline(status)}. {seats.who(side.other())} won."
     :called_off => "The game was called off, and it counts for nobody."

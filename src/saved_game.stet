@@ -1,5 +1,5 @@
-// A game, as the server saves it. Only the moves are saved, so the map and the coins can't disagree
-// with them.
+// A game, as the server saves it. The map and the coins aren't saved, so they can't disagree with
+// the moves.
 import ../share/grid { Side }
 import ../share/position { Move, Position, mover, position_after, turn_count }
 import ../share/rulebook
@@ -19,6 +19,10 @@ pub data Game {
   ending: Ending? = none,
   rematch_of: Text? = none,
   moved_at: Moment,
+
+  // Each move sets this. So a game that was drawn before farms broke ties stays drawn, and one that
+  // was still going then is decided by them.
+  farms_break_ties: Bool = false,
 } where west_id != east_id
 
 pub fn Game.player(self, side: Side) -> Str {
@@ -97,7 +101,7 @@ pub fn Game.status(self) -> Status {
     some(:resigned(side)) => :resigned(side)
     some(:timed_out(side)) => :timed_out(side)
     some(:called_off) => :called_off
-    none => Status.of(@position())
+    none => Status.of(@position(), @farms_break_ties)
   }
 }
 
@@ -137,11 +141,15 @@ pub spec fn Game.may_be_called_off_by(self, user_id: Str, is_host: Bool, now: Mo
 pub spec fn Game.outcome(self) -> Status {
   if @ending is some(:resigned(side)) { return :resigned(side) }
   if @ending is some(:timed_out(side)) { return :timed_out(side) }
-  if @ending is some(:called_off) { :called_off } else { rulebook.outcome(@moves) }
+  if @ending is some(:called_off) {
+    :called_off
+  } else {
+    rulebook.outcome(@moves, @farms_break_ties)
+  }
 }
 
 // Nobody loses unless they resigned, ran out of time, or played all twelve rounds and were paid
-// less.
+// less, or were paid the same and left with fewer farms.
 pub proof fn nobody_is_robbed(game: Game, side: Side, opponent: Side) {
   require side != opponent and game.status().winner() == some(opponent)
 
@@ -149,6 +157,10 @@ pub proof fn nobody_is_robbed(game: Game, side: Side, opponent: Side) {
     or game.ending == some(:timed_out(side))
     or (game.moves.size == 24
       and rulebook.coins(game.moves, side) < rulebook.coins(game.moves, opponent))
+    or (game.moves.size == 24
+      and game.farms_break_ties
+      and rulebook.coins(game.moves, side) == rulebook.coins(game.moves, opponent)
+      and rulebook.farms_in(game.moves, side) < rulebook.farms_in(game.moves, opponent))
 }
 
 // Whoever has waited seven days for a move can get out without resigning, and with no host's help.

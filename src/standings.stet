@@ -43,10 +43,14 @@ export query list(user: User, db: State) -> List<Standing> {
 fn Standing.add(edit self, game: Game, side: Side) {
   spec outcome = game.outcome()
   spec other = side.other()
-  spec has_won =
-    outcome == :won(side) or outcome == :resigned(other) or outcome == :timed_out(other)
-  spec has_lost =
-    outcome == :won(other) or outcome == :resigned(side) or outcome == :timed_out(side)
+  spec has_won = outcome == :won(side)
+    or outcome == :won_on_farms(side)
+    or outcome == :resigned(other)
+    or outcome == :timed_out(other)
+  spec has_lost = outcome == :won(other)
+    or outcome == :won_on_farms(other)
+    or outcome == :resigned(side)
+    or outcome == :timed_out(side)
   claim @won == old @won + (if has_won { 1 } else { 0 })
   claim @lost == old @lost + (if has_lost { 1 } else { 0 })
   claim @drawn == old @drawn + (if has_won or has_lost { 0 } else { 1 })

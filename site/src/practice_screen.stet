@@ -23,7 +23,7 @@ live saved = storage.slot("practice", Practice {}, area: :device)
 view PracticeScreen() at "/practice" in Shell {
   live me = await Server.account.me()
   live game = @saved.value
-  live status = Status.of(position_after(@game.moves))
+  live status = Status.of(position_after(@game.moves), farms_break_ties: false)
   live seats = seats_for(@game.my_side, @me?.name else "Challenger")
 
   task reply {

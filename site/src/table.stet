@@ -1,5 +1,5 @@
 // A game laid out to be played or watched: the map, with the scores and the history beside it.
-import ../../share/position { Move }
+import ../../share/position { Move, mover }
 import ../../share/seats { Seats }
 import ../../share/status { Status }
 import ./board { BoardButtons }
@@ -45,7 +45,9 @@ pub view GameTable(
     <Scoreboard
       seats={seats}
       position={@shown}
-      status={if @viewed is none { status } else { Status.of(@shown) }}
+      status={
+        if @viewed is none or @shown.is_over() { status } else { :to_move(mover(@shown.turn)) }
+      }
     />
     <div class="board">
       <MapPicture

@@ -9,7 +9,8 @@ import ../../share/status { Status }
 pub view TurnSummary(seats: Seats, status: Status, now: Position, previous: Position?, on.replay) {
   <header>
     <h2>
-      if status is :won(_) { <Icon name={icons.trophy}/> } {seats.headline(status)}
+      if status is :won(_) | :won_on_farms(_) { <Icon name={icons.trophy}/> }
+      {seats.headline(status)}
     </h2>
     <span class="round">"Round {now.round()} of {round_count}"</span>
   </header>
@@ -21,6 +22,7 @@ pub view TurnSummary(seats: Seats, status: Status, now: Position, previous: Posi
       margin = now.coins.of(side) - now.coins.of(side.other())
       <p>"{side.country} is richer by {margin.with_noun("coin", "coins")}."</p>
     }
+    :won_on_farms(side) => <p>{narration.tiebreak(now, side)}</p>
     :drawn => <p>"The two countries are exactly as rich as each other."</p>
     :resigned(side) | :timed_out(side) => <p>"{seats.who(side.other())} won."</p>
     :called_off => <p>"This game doesn't count for anyone."</p>

@@ -57,7 +57,7 @@ test "a spectator sees the coins and the harvests change, and who wins" {
   })
 }
 
-test "equal coins after twelve rounds are a draw" {
+test "equal coins and equal farms after twelve rounds are a draw" {
   play(() => {
     (ann, bo, id) = new_game()
     make_moves(ann, bo, id, drawn_game)
