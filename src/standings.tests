@@ -1,8 +1,10 @@
 import calls { Seen }
 import test_tabs { css }
 import server/backend { fake_user }
-import server/scenarios
-import ../share/position { drawn_game, moves_of, whole_game }
+import server/scenarios { kill, start }
+import ../share/position {
+  drawn_game, east_by_a_flood, east_on_farms, moves_of, west_by_a_coin, west_on_farms, whole_game,
+}
 import ./account { joined }
 import ./endings
 import ./games { make_moves }
@@ -33,11 +35,32 @@ test "the standings count wins, draws and resignations, and no other game"
   })
 }
 
+test "a win on farms is worth two points and no coins, after a restart too"
+    with scenarios, test_tabs {
+  play(() => {
+    (ann, bo) = (joined("Ann"), joined("Bo"))
+    for script in [west_on_farms, east_on_farms, east_by_a_flood, drawn_game] {
+      make_moves(ann, bo, paired("Ann", "Bo"), script)
+    }
+
+    kill()
+    start([])
+    tab = bo.open_tab("/standings")
+    expect tab.texts(css(".player .name")) == ["Bo", "Ann"]
+    expect tab.texts(css("tbody tr > :not(:has(.player))")).chunks(6).map(row => row.join(" "))
+      == ["1 5 2 1 1 225", "2 3 1 1 2 225"]
+  })
+}
+
 type Player = ann | bo | cy | di
 
 type Course =
   | won_by_west
+  | west_by_a_coin
+  | west_on_farms
+  | east_on_farms
   | drawn
+  | drawn_before_farms_counted
   | west_resigned
   | east_resigned
   | west_late
@@ -50,6 +73,9 @@ data Meeting { west: Player, east: Player, course: Course } where west != east
 fn Meeting.game(self) -> Game {
   (script, ending): (Str, Ending?) = match @course {
     :won_by_west => (whole_game, none)
+    :west_by_a_coin => (west_by_a_coin, none)
+    :west_on_farms | :drawn_before_farms_counted => (west_on_farms, none)
+    :east_on_farms => (east_on_farms, none)
     :drawn => (drawn_game, none)
     :west_resigned => ("A1 5<", some(:resigned(:west)))
     :east_resigned => ("B1 1<", some(:resigned(:east)))
@@ -65,23 +91,31 @@ fn Meeting.game(self) -> Game {
     moves: moves_of(script),
     ending,
     moved_at: Moment.epoch(),
+    farms_break_ties: @course != :drawn_before_farms_counted,
   }
 }
 
 // The points and the coins that each side ends with, worked out by hand.
 table score(course: Course, side: Side) -> (Int, Int)? {
-  :won_by_west          | :west => (2, 162)
-  :won_by_west          | :east => (0, 153)
-  :drawn                | _     => (1, 225)
-  :west_resigned        | :west => (0, 3)
-  :west_resigned        | :east => (2, 0)
-  :east_resigned        | :west => (2, 1)
-  :east_resigned        | :east => (0, 2)
-  :west_late            | :west => (0, 3)
-  :west_late            | :east => (2, 0)
-  :east_late            | :west => (2, 3)
-  :east_late            | :east => (0, 3)
-  :called_off or :going | _     => none
+  :won_by_west                | :west => (2, 162)
+  :won_by_west                | :east => (0, 153)
+  :west_by_a_coin             | :west => (2, 209)
+  :west_by_a_coin             | :east => (0, 208)
+  :west_on_farms              | :west => (2, 213)
+  :west_on_farms              | :east => (0, 213)
+  :east_on_farms              | :west => (0, 219)
+  :east_on_farms              | :east => (2, 219)
+  :drawn                      | _     => (1, 225)
+  :drawn_before_farms_counted | _     => (1, 213)
+  :west_resigned              | :west => (0, 3)
+  :west_resigned              | :east => (2, 0)
+  :east_resigned              | :west => (2, 1)
+  :east_resigned              | :east => (0, 2)
+  :west_late                  | :west => (0, 3)
+  :west_late                  | :east => (2, 0)
+  :east_late                  | :west => (2, 3)
+  :east_late                  | :east => (0, 3)
+  :called_off or :going       | _     => none
 }
 
 fn scores_of(player: Player, meetings: [Meeting]) -> List<(Int, Int)> {
