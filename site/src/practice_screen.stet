@@ -12,8 +12,14 @@ import ./computer { Level }
 import ./layout { Shell }
 import ./table { Choice, GameTable }
 
-data Practice { level: Level = :steady, my_side: Side = :west, moves: List<Move> = [] }
-  where replay(moves) is not none
+data Practice {
+  level: Level = :steady,
+  my_side: Side = :west,
+  moves: List<Move> = [],
+
+  // Each move sets this, so a game that was drawn before farms broke ties stays drawn.
+  farms_break_ties: Bool = false,
+} where replay(moves) is not none
 
 Practice is Json
 
@@ -23,7 +29,7 @@ live saved = storage.slot("practice", Practice {}, area: :device)
 view PracticeScreen() at "/practice" in Shell {
   live me = await Server.account.me()
   live game = @saved.value
-  live status = Status.of(position_after(@game.moves), farms_break_ties: false)
+  live status = Status.of(position_after(@game.moves), @game.farms_break_ties)
   live seats = seats_for(@game.my_side, @me?.name else "Challenger")
 
   task reply {
@@ -85,7 +91,7 @@ fn seats_for(mine: Side, name: Str) -> Seats {
 fn make_move(choice: Choice) {
   @saved.change(it => {
     if it.moves.size == choice.turn and position_after(it.moves).foul(choice.move) is none {
-      it = Practice { ..it, moves: it.moves + [choice.move] }
+      it = Practice { ..it, moves: it.moves + [choice.move], farms_break_ties: true }
     }
   })
 }

@@ -1,6 +1,8 @@
 // Playing against the computer, as a visitor.
-import test_tabs { BrowserTab, css, open_tab }
+import json
+import test_tabs { BrowserTab, css, open_blank_tab, open_tab }
 import server/scenarios { wait }
+import ../../share/position { cut_last_move, east_on_farms, moves_of }
 import ../account { joined, sign_in_by_form }
 import ../main { play }
 
@@ -77,5 +79,38 @@ test "someone who only ever bends the river loses after twelve rounds" {
 
     expect tab.is_visible("Computer won") and tab.count(css(".story")) == 24
     expect tab.attribute(css(".segmented button", text: "Gentle"), "aria-pressed") == "true"
+  })
+}
+
+// Opens a game with these moves, as it was kept before farms broke ties.
+fn open_earlier_game(my_side: Str, script: Str) -> BrowserTab {
+  (tab, moves) = (open_blank_tab(), json.encode(moves_of(script)))
+  tab.store(
+    :device,
+    "practice",
+    `{"level":"steady","my_side":"` + my_side + `","moves":` + moves + "}",
+  )
+  tab.visit("/practice")
+  tab
+}
+
+test "farms decide between equal coins, and the result lasts through a reload" {
+  play(() => {
+    tab = open_earlier_game("east", cut_last_move(east_on_farms).0)
+    tab.click("C4 in Eastmere: empty")
+    tab.click("Make this move")
+    expect tab.is_visible("You won on farms")
+    tab.reload()
+    expect tab.is_visible("You won on farms")
+    expect tab.is_visible("Each country has 219 coins, and Eastmere has 12 farms to 8.")
+  })
+}
+
+test "a game that was drawn before farms broke ties stays drawn" {
+  play(() => {
+    tab = open_earlier_game(each("west", "east"), east_on_farms)
+    expect tab.is_visible("A draw") and tab.texts(css(".coins")) == ["219 coins", "219 coins"]
+    tab.click("Gentle")
+    expect tab.is_visible("A draw")
   })
 }
