@@ -58,7 +58,7 @@ view RulesScreen() at "/rules" in Shell {
         <li>"The river can reach the edge of the map, but can't leave it."</li>
       </ul>
     </section>
-    <section>
+    <section id="winning">
       <h2>"Harvests, and winning"</h2>
       <ul>
         <li>"In each round Westmark moves, and then Eastmere. Nobody can pass."</li>
@@ -66,6 +66,10 @@ view RulesScreen() at "/rules" in Shell {
           "Then every farm pays, under the border as it is. Its three dots show who gets the coins."
         </li>
         <li>"After twelve rounds, the richer country wins."</li>
+        <li>
+          "If the coins are equal, the country with more farms on its side of the river wins. Count them after the last move, whoever built them: a stranded farm counts for the country that it's in, and one that was washed away for nobody."
+        </li>
+        <li>"If the farms are equal too, it's a draw."</li>
       </ul>
     </section>
     <section id="time">

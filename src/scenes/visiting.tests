@@ -17,6 +17,21 @@ test "the pictures in the rules show what their words say" {
   })
 }
 
+test "the rules explain how farms decide between equal coins" {
+  play(() => {
+    tab = open_tab("/rules")
+    for words in [
+      "Harvests, and winning",
+      "coins are equal",
+      "more farms",
+      "whoever built",
+      "draw",
+    ] {
+      expect tab.has_text(css("#winning"), words)
+    }
+  })
+}
+
 test "the rules explain the seven days" {
   play(() => {
     tab = open_tab("/rules")
