@@ -27,7 +27,8 @@
 .picture { flex: 0 0 7.5rem }
 .facts { display: flex; flex: 1; flex-direction: column; gap: 0.2rem; min-width: 0 }
 h3 { margin: 0.1rem 0 0.2rem; font-family: var(--font-heading); font-size: 1.15rem }
-h3, .score span { overflow: hidden; text-overflow: ellipsis; white-space: nowrap }
+h3 { display: -webkit-box; -webkit-box-orient: vertical; -webkit-line-clamp: 2; overflow: hidden; overflow-wrap: anywhere }
+.score span { overflow: hidden; text-overflow: ellipsis; white-space: nowrap }
 .badge { align-self: start }
 small { margin-top: auto }
 
