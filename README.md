@@ -1,6 +1,6 @@
 # The River Is the Border
 
-A land game for two friends. On your turn you build a farm, or bend the river that divides your countries. After twelve harvests, the richer country wins. A host pairs the players, who have seven days for each move, see each other's moves as they're made, can pass private notes, and can replay the game or start a rematch. They're emailed when a game needs them, unless they turn that off. There are standings, and a computer to practice against.
+A land game for two friends. On your turn you build a farm, or bend the river that divides your countries. After twelve harvests, the richer country wins, or with equal coins the one that has more farms. A host pairs the players, who have seven days for each move, see each other's moves as they're made, can pass private notes, and can replay the game or start a rematch. They're emailed when a game needs them, unless they turn that off. There are standings, and a computer to practice against.
 
     ADMIN_EMAIL=you@example.com ADMIN_PASSWORD=a-long-password stet run --watch
 
@@ -17,7 +17,8 @@ NOTES.md has the rules, and what was decided where the brief is silent, such as 
 
 **Whole games.** share/rulebook.stet states the rules again, for a list of moves, and calls none of the code.
 - A list of moves is a game exactly when the rulebook says so, and replaying it gives the rulebook's river, farms and coins.
-- Unless a game was ended early, its winner is the country that's richer after its 24 moves, and equal coins are a draw. Nobody loses in any other way than that, or by resigning or running out of time.
+- Unless a game was ended early, its winner is the country that's richer after its 24 moves. Only if the coins are equal is it the one with more farms on its side of the river, and equal farms are a draw. Nobody loses in any other way than that, or by resigning or running out of time.
+- Each move marks its game as one where farms break ties, and without that mark equal coins are a draw. So a game that was drawn before that rule stays drawn. That an earlier release's games are read with no mark is only tested.
 - Whoever opens a game is sent its saved moves and that result. Its players are sent when the seven days run out, and are told that they may claim the win or call it off just when that would work. Each game that's added to the standings counts as a win, a draw or a loss by the same result.
 
 **What's accepted.** Each of these is accepted exactly when NOTES.md says, and then saves what was asked for and nothing else, apart from the emails that follow from it:
@@ -64,6 +65,8 @@ NOTES.md has the rules, and what was decided where the brief is silent, such as 
 - That no request panics, by a search of generated ones.
 - Several people acting at once: six races in up to three dozen orders each, and some 200 generated ones that are compared with a plain model. Also lost replies, crashes and restarts.
 - Which games the standings count, and their places and best scores, against a plain count.
+- That a game's cards and its Game over email name the same winner as its page, and the numbers that are given for a win on farms.
+- That practice is decided by farms too, and that a practice game which was already drawn stays drawn.
 - That each link on the page leads to a screen that its reader can use.
 - The other lists, accounts and roles, the computer's play, and all that the page shows.
 
