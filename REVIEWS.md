@@ -40,10 +40,10 @@ I saw each of these, and each may be deliberate.
 
 ### What the proofs let through
 These aren't bugs. I made each slip in a copy, and `stet prove` still passed:
-- Calling off a game quotes its notes in the refusal to an outsider, or a player's list of notes includes other people's games.
+- Calling off a game quotes its notes in the refusal to an outsider, or a player's list of notes includes other people's games. The tests catch both.
 - The standings give each result to the other player, or a game's page swaps the two names.
 - Game over goes to the player who ended the game, or turning emails off keeps the unsent ones.
-- An email isn't checked again at the end of a slow send. `stet test` passed with that one too, and I didn't run it on the others.
+- An email isn't checked again at the end of a slow send. `stet test` passed with this one too. I didn't run it on the four slips just above.
 
 ### What else I tried, and found sound
 - **Play, on the built server:** the ticket's cases 1 to 5, 7 and 8, and 200 random games against a model of my own, half of them with equal coins. Their results, emails and standings agreed with it, and 16,729 illegal moves were refused.
