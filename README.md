@@ -18,13 +18,14 @@ NOTES.md has the rules, and what was decided where the brief is silent, such as 
 **Whole games.** share/rulebook.stet states the rules again, for a list of moves, and calls none of the code.
 - A list of moves is a game exactly when the rulebook says so, and replaying it gives the rulebook's river, farms and coins.
 - Unless a game was ended early, its winner is the country that's richer after its 24 moves. Only if the coins are equal is it the one with more farms on its side of the river, and equal farms are a draw. Nobody loses in any other way than that, or by resigning or running out of time.
-- Each move marks its game as one where farms break ties, and without that mark equal coins are a draw. So a game that was drawn before that rule stays drawn. That an earlier release's games are read with no mark is only tested.
-- Whoever opens a game is sent its saved moves and that result. Its players are sent when the seven days run out, and are told that they may claim the win or call it off just when that would work. Each game that's added to the standings counts as a win, a draw or a loss by the same result.
+- A game that was drawn before farms broke ties stays drawn. Recognizing such a game in an earlier release's data is only tested.
+- Whoever opens a game is sent its saved moves and that result. Its players are sent when the seven days run out, and are told that they may claim the win or call it off just when that would work. That each country is shown with its own player's name is only tested.
+- The standings score each country's win, draw or loss by the same result. That every finished game is counted once, and for the right people, is only tested.
 
 **What's accepted.** Each of these is accepted exactly when NOTES.md says, and then saves what was asked for and nothing else, apart from the emails that follow from it:
 - A move, a resignation, a claim of a win on time, and declining or calling off a game. So a player who has waited seven days for a move can always claim the win or call the game off.
 - A host's pairing, which also ends those two people's requests, and a player's rematch, whether the game was won, drawn, resigned or lost on time.
-- A note, even once the game is over, and nobody's note ever takes away another player's room. Each player's 250 are counted by an index, and that it counts their saved notes is only tested.
+- A note, even once the game is over, and nobody's note ever takes away another player's room. Counting how many of their 250 a player has used is only tested.
 - Asking for a game, or taking that back, and turning one's emails on or off.
 
 **What's never saved.** These hold for every call that saves something, including one that's added later. The server also checks them on each save.
@@ -38,19 +39,19 @@ NOTES.md has the rules, and what was decided where the brief is silent, such as 
 - People only ask for a game for themselves, and only a host can remove someone else's request or set their name. Nobody changes another person's email switch.
 
 **Emails and warnings.**
-- Each try at an email about a game is addressed to one of its two players and nobody else. It only goes ahead after a check, which passes just when their switch is on, their account isn't disabled, and it's the latest email to have fallen due to them about the game as it stands. That the check is given the current rows and time is only tested, as are the email's words.
+- Each try at an email about a game is addressed to one of its two players and nobody else. It only begins if their switch is on, their account isn't disabled, and it's the latest email due to them about that game. That this goes by the current game and time is only tested, as are the email's words and that it's sent at all. Canceling one that goes out of date in the middle of a slow send is neither proved nor tested.
 - The rule behind the cards and the emails gives "Last day" from 144 hours until 168. After that it offers the win just when a claim would work, and to call the game off just when Eastmere is late with their first move. The first screen is only sent such warnings about its reader's own games. That it's sent all of them is only tested.
 - Scheduling an email changes no game, and the code that sends one saves nothing.
 - No note makes any difference to what an email says, or to whether one that has fallen due may go. That a note doesn't make one fall due is only tested.
 
 **What's kept private.**
-- The one function that can read notes for a query only does so for one of that game's players. The server's other code can tell how many each player has sent, but not what they say.
-- A game's notes make no difference to what anyone else is told by the queries in src/privacy.stet, even an admin, and even in a refusal. That leaves out the lists of accounts, and a player's list of their own game's notes.
+- Anyone but its two players who asks for a game's notes is refused, even an admin.
+- Those notes make no difference to what anyone else is told when they look at a game, a list of games, the standings or their settings, even in a refusal. That no note gets out in another way is only tested: in a list of accounts, among another game's notes, or in the reply to a call that saves something.
 - The query that says who is signed in tells a visitor nothing. That it's the only one open to them is tested.
 
 ### Where the proofs stop
 - They're about calls that return. A call that panics saves nothing, and no proof rules that out for a request, though replaying moves never panics.
-- They trust Stet's store, the server's clock, and Stet's sign-in to say who is calling and in what role. They're about accounts, so they don't stop a host who plays from using a second one.
+- They trust Stet's store, the server's clock, and Stet's sign-in to say who is calling and in what role. Who may give a role or disable an account is only tested. The proofs are about accounts, so they don't stop a host who plays from using a second one.
 - They begin at a query, a mutation or a job, and end at its result or at the call to the mail relay. Nothing about the page is proved, though it plays by the same proved rules.
 - They don't cover rows that another release saved. A release checks that each of those games can be replayed, and won't start otherwise, which is tested on the built server. It doesn't check that they have the same coins and winners, so a release that changes what farms pay has to see to that itself.
 
@@ -61,11 +62,11 @@ NOTES.md has the rules, and what was decided where the brief is silent, such as 
 - That a name with a control character or a direction mark is refused wherever it's entered, and that one which was saved earlier is shown without them.
 - That each email is sent on time and once, through outages of the relay, restarts and crashes, and that none follows from a time when its reader's emails were off. Generated runs of moves, waits, outages and switches are compared with a plain model.
 - What each email says, that it has no one else's address, that no move waits for the relay, and that nobody else can tell how a person's switch is set.
-- That a player whose opponent is away can add two games at most, whatever they keep doing.
+- That a player whose opponent is away can add two games at most, if the two have had just one game. With more, that limit doesn't hold (REVIEWS.md, bug 2).
 - That no request panics, by a search of generated ones.
 - Several people acting at once: six races in up to three dozen orders each, and some 200 generated ones that are compared with a plain model. Also lost replies, crashes and restarts.
 - Which games the standings count, and their places and best scores, against a plain count.
-- That a game's cards and its Game over email name the same winner as its page, and the numbers that are given for a win on farms.
+- That a game's cards and its Game over email name the same winner as its page, and the numbers that are given for a win on farms. A look-alike name can make all three misleading (REVIEWS.md, bug 1).
 - That practice is decided by farms too, and that a practice game which was already drawn stays drawn.
 - That each link on the page leads to a screen that its reader can use.
 - The other lists, accounts and roles, the computer's play, and all that the page shows.
