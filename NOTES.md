@@ -9,6 +9,7 @@
 - A **visitor** can read how to play and practice against the computer. They see no game and no name.
 - A **player** is anyone who has signed in. They can watch every game, see the standings, and ask for a game.
 - A **host** is a player who can also pair people, see email addresses, and invite or disable players. An **admin** is a host who also gives out roles, including a host's.
+- Nobody becomes a host or an admin by an invitation that was waiting when an admin was removed.
 - Hosts are trusted, and may play. A host may pair themselves.
 - Only a host pairs two people, though either of the two can start a rematch of a game that they've finished.
 - One player can't keep starting games by themselves: they can add two at most before their opponent has to move.
@@ -64,6 +65,8 @@
 - After their first move, a player can resign on either turn. Their opponent then wins, whoever is richer.
 - From the first move, a game's players see when the seven days run out, in their own time zone. Spectators don't.
 - A rematch swaps the banks. Each game can have one, and a game that was called off has none.
+- When an admin who has joined is demoted or disabled, every waiting invitation to be a host or an admin is withdrawn, whoever sent it or gave it that role. People tells whoever did it which ones went, in a notice that stays until it's dismissed. Invitations to be a player stay, and so do accounts that have joined.
+- Demoting an admin who is already disabled withdraws them too, but disabling one again doesn't.
 - Only people who have accepted their invitation and aren't disabled can start a game.
 - A note has up to 300 characters and can't be edited or removed. They can still be sent once the game is over.
 - Each player has room for 250 notes in a game, and once those are used up, a line that says so takes the form's place. Notes from before that limit all stay, and count toward their author's 250.

@@ -58,13 +58,14 @@ NOTES.md has the rules, and what was decided where the brief is silent, such as 
 ## What's only tested
 - That a visitor can only load the page, sign in, join or reset a password. That test asks the server for its routes, so it covers new ones. Another lists the routes that a player is refused.
 - That a visitor can't tell a player's name or that a game was played, that only a host can tell an email address, and that no route at all, even one that saves, tells an outsider that a note was sent.
+- That demoting or disabling an admin withdraws every waiting invitation to be a host or an admin, and nothing else. That's tried on generated runs of invitations and changes of role, and in a race with the admin who is being removed.
 - That players get their notes back in order, and that a note has up to 300 characters, which is checked on every call.
 - That a name with a control character or a direction mark is refused wherever it's entered, and that one which was saved earlier is shown without them.
 - That each email is sent on time and once, through outages of the relay, restarts and crashes, and that none follows from a time when its reader's emails were off. Generated runs of moves, waits, outages and switches are compared with a plain model.
 - What each email says, that it has no one else's address, that no move waits for the relay, and that nobody else can tell how a person's switch is set.
 - That a player whose opponent is away can add two games at most, if the two have had just one game. With more, that limit doesn't hold (REVIEWS.md, bug 2).
 - That no request panics, by a search of generated ones.
-- Several people acting at once: six races in up to three dozen orders each, and some 200 generated ones that are compared with a plain model. Also lost replies, crashes and restarts.
+- Several people acting at once: seven races in up to three dozen orders each, and some 200 generated ones that are compared with a plain model. Also lost replies, crashes and restarts.
 - Which games the standings count, and their places and best scores, against a plain count.
 - That a game's cards and its Game over email name the same winner as its page, and the numbers that are given for a win on farms. A look-alike name can make all three misleading (REVIEWS.md, bug 1).
 - That practice is decided by farms too, and that a practice game which was already drawn stays drawn.

@@ -38,7 +38,7 @@ test "no request breaks a rule or panics" (seed: request_search.Seed) with scena
 // Two players and an admin, who between them send each kind of change once.
 fn set_up_players(name: Str) -> Customer {
   (user, (rival, rival_id), admin) = (joined(name), invited("rival-{name}"), signed_in("admin"))
-  admin.send(Server.people.set_role(rival_id, :host))
+  _ = admin.send(Server.people.set_role(rival_id, :host))
   admin.send(Server.people.invite("new-{name}", address_of("new-{name}"), :player))
   admin.send(Server.people.withdraw(id_of(admin, "new-{name}")))
   user.send(Server.endings.call_off(paired(name, "rival-{name}"), Seen.of(0)))

@@ -1,6 +1,5 @@
-import calls { ExportCall }
 import test_tabs
-import server/scenarios { TestClient, anonymous, checkpoint, move_clock, set_peer, start, wait }
+import server/scenarios { Call, anonymous, checkpoint, move_clock, set_peer, start, wait }
 import server/two_worlds
 import ./account { address_of, mailed_code, signed_in }
 import ./earlier_release { save_as_earlier_release }
@@ -62,17 +61,17 @@ test "a disabled player gets nothing, and their opponent still gets Time is up" 
 
 type Way = switch | account
 
-// Returns who can turn Bo's emails on or off in that way, and the call that does it.
-fn switching(way: Way, is_on: Bool) -> (TestClient, ExportCall<()>) {
-  if way is :switch { return (signed_in("Bo"), Server.email_switch.set(is_on)) }
+// Returns the request that turns Bo's emails on or off in that way.
+fn switching(way: Way, is_on: Bool) -> Call {
+  if way is :switch {
+    return signed_in("Bo").new_call(Server.email_switch.set(is_on))
+  }
+
   admin = signed_in("admin")
-  (copy admin, Server.people.set_disabled(id_of(admin, "Bo"), not is_on))
+  admin.new_call(Server.people.set_disabled(id_of(admin, "Bo"), not is_on))
 }
 
-fn set_bos_emails(way: Way, is_on: Bool) {
-  (person, call) = switching(way, is_on)
-  person.send(call)
-}
+fn set_bos_emails(way: Way, is_on: Bool) { expect switching(way, is_on).send().status() == 200 }
 
 test "unsent emails are dropped, even if emails are back on before the relay is" {
   play(() => {
@@ -96,9 +95,9 @@ test "an email that fell due just before emails came back on isn't sent, though 
     set_bos_emails(way, false)
 
     // Signing in saves a change, which would wake the reminder.
-    (person, turning_on) = switching(way, true)
+    turning_on = switching(way, true)
     move_clock(169h)
-    person.send(turning_on)
+    expect turning_on.send().status() == 200
     wait(2m)
     expect inbox(since, "Bo").is_empty() and titles(since, "Ann") == ["Time is up"]
   })

@@ -26,7 +26,7 @@ test "a host can pair two people, and a player can't" with scenarios {
 test "nobody is paired with themselves, or with someone who can't sign in" with scenarios {
   play(() => {
     ((_, ann), (_, bo), host) = (invited("Ann"), invited("Bo"), signed_in("admin"))
-    host.send(Server.people.set_disabled(bo, true))
+    _ = host.send(Server.people.set_disabled(bo, true))
     host.send(Server.people.invite("Cy", "cy@example.com", :player))
     for (other, reason) in [
       (copy ann, "Choose two different people."),

@@ -6,6 +6,7 @@
 // read what's private to them. People choose their own passwords, by a link that's mailed to them.
 import server/backend { After, Staff, Tx }
 import server/members
+import server/members { Member }
 import server/password_reset
 import ./account
 import ./account { UserName }
@@ -71,13 +72,28 @@ Invitation is backend.Change {
 
 // Removes someone who hasn't accepted, which ends their link and frees their address.
 export mutation withdraw(staff: Staff, edit db: State, edit tx: Tx, id: Text) {
+  remove_invitee(staff, edit db, edit tx, id)
+}
+
+fn remove_invitee(staff: Staff, edit db: State, edit tx: Tx, id: Str) {
   members.withdraw_invitation(edit tx, id, members.as_staff(staff), database)
   db.names.remove(id)
 }
 
-export mutation set_role(staff: Staff, edit _db: State, edit tx: Tx, id: Text, role: Role) {
+// An invitation that went because an admin was removed.
+pub data Withdrawn { name: Text, email: Text }
+
+export mutation set_role(
+  staff: Staff,
+  edit db: State,
+  edit tx: Tx,
+  id: Text,
+  role: Role,
+) -> List<Withdrawn> {
   roles.check_at_least(staff.role, :admin)
+  removes_admin = role != :admin and tx.members.get(id) is some(member) and is_joined_admin(member)
   members.set_role(edit tx, id, role.rank(), members.as_staff(staff), database)
+  if removes_admin { withdraw_staff_invitations(staff, edit db, edit tx) } else { [] }
 }
 
 // For someone who has left. They're signed out, can't sign in and aren't emailed, and their rows
@@ -88,12 +104,29 @@ export mutation set_disabled(
   edit tx: Tx,
   id: Text,
   is_disabled: Bool,
-) {
-  if is_disabled {
-    members.disable(edit tx, id, members.as_staff(staff), database)
-    outbox.drop_unsent(edit tx, id)
-  } else {
+) -> List<Withdrawn> {
+  if not is_disabled {
     outbox.catch_up(edit db, edit tx, id)
     members.enable(edit tx, id, members.as_staff(staff), database)
+    return []
   }
+
+  removes_admin =
+    tx.members.get(id) is some(member) and is_joined_admin(member) and not member.disabled
+  members.disable(edit tx, id, members.as_staff(staff), database)
+  outbox.drop_unsent(edit tx, id)
+  if removes_admin { withdraw_staff_invitations(staff, edit db, edit tx) } else { [] }
+}
+
+fn is_joined_admin(member: Member) -> Bool {
+  member.role >= Role.admin.rank() and not member.invited
+}
+
+// Any invitation to be a host or an admin may be a removed admin's way back in. Nothing says who
+// sent one or gave it its role, so they all go.
+fn withdraw_staff_invitations(staff: Staff, edit db: State, edit tx: Tx) -> List<Withdrawn> {
+  waiting = tx.members.list().items.filter(it => it.invited and it.role >= Role.host.rank())
+  withdrawn = waiting.map(it => Withdrawn { name: account.name_of(db, it.id), email: it.name })
+  for invitee in waiting { remove_invitee(staff, edit db, edit tx, invitee.id) }
+  withdrawn.sorted_by(it => it.email[..])
 }

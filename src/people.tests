@@ -49,9 +49,9 @@ test "a host can invite a player, withdraw that, and disable and enable one" wit
     expect hal.send(Server.people.list()).map(it => it.name).sorted() == ["Admin", "ann", "hal"]
 
     signing_in = Server.account.sign_in(address_of("ann"), "a-password")
-    hal.send(Server.people.set_disabled(ann_id, true))
+    _ = hal.send(Server.people.set_disabled(ann_id, true))
     expect anonymous().send(signing_in) fails _
-    hal.send(Server.people.set_disabled(ann_id, false))
+    _ = hal.send(Server.people.set_disabled(ann_id, false))
     expect anonymous().send(signing_in) succeeds
   })
 }
@@ -85,7 +85,7 @@ test "a host can't give a role, or change their equals or an admin" with scenari
 test "an admin can disable another, even the first, but not themselves" with scenarios {
   play(() => {
     ((ann, ann_id), first) = (invited("ann", :admin), signed_in("admin"))
-    ann.send(Server.people.set_disabled(id_of(ann, "admin"), true))
+    _ = ann.send(Server.people.set_disabled(id_of(ann, "admin"), true))
     expect first.send(Server.people.list()) fails e and e.kind is :signed_out
     expect ann.send(Server.people.set_disabled(ann_id, true)) fails e and e.kind is :forbidden
   })

@@ -63,7 +63,7 @@ test "a rematch waits for the pair's other game, and needs an opponent who can s
     _ = paired("Ann", "Bo")
     expect ann.send(Server.rematches.start(id)) fails e
       and e.message.contains("already have a game")
-    host.send(Server.people.set_disabled(id_of(host, "Bo"), true))
+    _ = host.send(Server.people.set_disabled(id_of(host, "Bo"), true))
     expect ann.send(Server.rematches.start(id)) fails e and e.message.contains("has been disabled")
   })
 }

@@ -39,7 +39,7 @@ const open_to_visitors: List<Text> = [
 test "a visitor, or a player who's been disabled, can only load the page and sign in" {
   play(() => {
     (leaver, leaver_id) = invited("Ann")
-    signed_in("admin").send(Server.people.set_disabled(leaver_id, true))
+    _ = signed_in("admin").send(Server.people.set_disabled(leaver_id, true))
     expect routes_where(each(anonymous(), leaver), status => status != 401) == open_to_visitors
   })
 }

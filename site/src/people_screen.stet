@@ -2,8 +2,9 @@
 import avatar { Avatar }
 import icons { Icon }
 import widgets/menus
+import widgets/toasts
 import ../../src/account
-import ../../src/people { Person }
+import ../../src/people { Person, Withdrawn }
 import ../../src/roles { Role }
 import ./layout { Field, Shell }
 
@@ -67,11 +68,11 @@ view PersonMenu(person: Person, is_admin: Bool) {
   <menus.Menu class="ghost icon" aria-label="Change {person.email}">
     view label() { <Icon name={icons.ellipsis}/> }
     for role in Role.all.filter(it => is_admin and it != person.role) key role {
-      <menus.MenuItem on.click={Server.people.set_role(person.id, role)}>
+      <menus.MenuItem on.click={set_role(person.id, role)}>
         "Make {role.name}"
       </menus.MenuItem>
     }
-    <menus.MenuItem on.click={Server.people.set_disabled(person.id, not person.is_disabled)}>
+    <menus.MenuItem on.click={set_disabled(person.id, not person.is_disabled)}>
       if person.is_disabled { "Enable" } else { "Disable" }
     </menus.MenuItem>
     if person.is_invited {
@@ -80,4 +81,25 @@ view PersonMenu(person: Person, is_admin: Bool) {
       </menus.MenuItem>
     }
   </menus.Menu>
+}
+
+// These outlast the menu, which closes as soon as an item is picked.
+action set_role(id: Text, role: Role) {
+  overlap if running
+
+  report(await Server.people.set_role(id, role))
+}
+
+action set_disabled(id: Text, is_disabled: Bool) {
+  overlap if running
+
+  report(await Server.people.set_disabled(id, is_disabled))
+}
+
+// This stays until it's dismissed, since some of those people may need inviting again.
+fn report(withdrawn: [Withdrawn]) {
+  if withdrawn.is_empty() { return }
+  count = withdrawn.size.with_noun("waiting invitation", "waiting invitations")
+  invitees = withdrawn.map(it => "{it.name} ({it.email})").join(", ")
+  toasts.show("Withdrew {count} to be a host or an admin: {invitees}.", duration: 0s)
 }

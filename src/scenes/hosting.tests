@@ -43,7 +43,7 @@ test "a host's mistakes are explained" {
 test "a host is offered those who can play, and sees the games in play, stalest first" {
   play(() => {
     ((ann, bo, finished), cy, host) = (new_game(), joined("cy"), signed_in("admin"))
-    host.send(Server.people.set_disabled(invited("Di").1, true))
+    _ = host.send(Server.people.set_disabled(invited("Di").1, true))
     host.send(Server.people.invite("Ed", "ed@example.com", :player))
     make_moves(ann, bo, finished, whole_game)
     (busy, _) = (paired("Ann", "cy"), paired("Bo", "cy"))

@@ -129,7 +129,7 @@ fn Model.take_step(edit self, id: Str, step: Step) {
     }
     :enable(side, is_enabled) => {
       admin = signed_in("admin")
-      admin.send(Server.people.set_disabled(id_of(admin, names[Int(side)]), not is_enabled))
+      _ = admin.send(Server.people.set_disabled(id_of(admin, names[Int(side)]), not is_enabled))
       @readers[Int(side)].is_enabled = is_enabled
     }
     :note(side) if @readers[Int(side)].is_enabled => player(side).send(Server.notes.send(id, "Hi"))

@@ -115,7 +115,7 @@ test "a player whose account is disabled mid-game can no longer move" {
   play(() => {
     ((ann, bo, id), host) = (new_game(), signed_in("admin"))
     tab = ann.open_tab("/games/{id}")
-    host.send(Server.people.set_disabled(id_of(host, "Ann"), true))
+    _ = host.send(Server.people.set_disabled(id_of(host, "Ann"), true))
     expect becomes_true(1m, () => tab.is_visible("Sign in"))
     expect ann.send(moving(id, 0, "A1")) fails e and e.kind is :signed_out
     expect bo.send(Server.games.one(id)).moves.is_empty()

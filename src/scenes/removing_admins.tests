@@ -1,6 +1,7 @@
 // What becomes of the waiting invitations when an admin is demoted or disabled.
+import tasks
 import test_tabs { css }
-import server/scenarios { TestClient, anonymous, checkpoint }
+import server/scenarios { TestClient, anonymous, checkpoint, wait }
 import ../account { address_of, mailed_code, signed_in }
 import ../main { play, play_without_page }
 import ../people { Person, id_of, invited }
@@ -18,7 +19,7 @@ fn invite(staff: TestClient, name: Str, role: Role) -> Text {
 
 fn link_works(code: Str) -> Bool {
   anonymous().send(Server.reset.set_password(code, "a-password")) catch e {
-    expect e.kind is :forbidden
+    expect e.code == "bad-link"
     return false
   }
 
@@ -30,7 +31,7 @@ test "removing an admin withdraws the invitations to be a host or an admin, and 
     (admin, (cy, _)) = (signed_in("admin"), invited("Cy", :admin))
     (eve, fay, gus) =
       (invite(cy, "Eve", :admin), invite(cy, "Fay", :player), invite(cy, "Gus", :player))
-    cy.send(Server.people.set_role(id_of(cy, "Fay"), :host))
+    _ = cy.send(Server.people.set_role(id_of(cy, "Fay"), :host))
     expect link_works(invite(cy, "Hal", :host))
     ivy = invite(admin, "Ivy", :host)
 
@@ -38,6 +39,7 @@ test "removing an admin withdraws the invitations to be a host or an admin, and 
     tab.click("Change cy@example.com")
     tab.click(each("Make player", "Make host", "Disable"))
     expect not link_works(eve) and not link_works(fay) and not link_works(ivy)
+    wait(1m)
     expect tab.is_visible(
       "Withdrew 3 waiting invitations to be a host or an admin: Eve (eve@example.com), Fay (fay@example.com), Ivy (ivy@example.com)."
     )
@@ -50,6 +52,26 @@ test "removing an admin withdraws the invitations to be a host or an admin, and 
     ]
     expect link_works(gus) and link_works(invite(admin, "Ivy", :host))
     expect signed_in("Ivy").send(Server.account.me())?.is_host == true
+  })
+}
+
+test "an admin who is being removed can't slip an invitation through" {
+  play_without_page(() => {
+    (admin, (cy, cy_id)) = (signed_in("admin"), invited("Cy", :admin))
+    eve = invite(cy, "Eve", :admin)
+    removal = each(Server.people.set_role(cy_id, :host), Server.people.set_disabled(cy_id, true))
+    replies = simulate(only: [], () => tasks.map_index(3, i => match i {
+      0 => cy.post_call(Server.people.invite("Fay", address_of("Fay"), :admin))
+      1 => anonymous().post_call(Server.reset.set_password(eve, "a-password"))
+      else => admin.post_call(removal)
+    }))
+
+    // Eve has either joined first, or been withdrawn, and then the admin is told so.
+    has_joined = replies[1].status() == 200
+    expect replies[2].status() == 200 and replies[2].contains("eve@example.com") == not has_joined
+    others = admin.send(Server.people.list()).filter(it => it.name is not "Admin" | "Cy")
+    expect others.map(it => (it.name, it.is_invited))
+      == (if has_joined { [("Eve", false)] } else { [] })
   })
 }
 
