@@ -1,0 +1,79 @@
+// A move that has been confirmed, on a connection that's slow or has dropped.
+import test_tabs { BrowserTab, css }
+import server/scenarios { TestClient, wait }
+import ../../share/position { moves_of }
+import ../games { make_moves }
+import ../main { play }
+import ../pairing { new_game }
+
+with scenarios, test_tabs
+
+// After A1 D1, Ann has picked B3.
+fn about_to_confirm() -> (TestClient, BrowserTab, Text) {
+  (ann, bo, id) = new_game()
+  make_moves(ann, bo, id, "A1 D1")
+  tab = ann.open_tab("/games/{id}")
+  tab.click("B3 in Westmark: empty")
+  (ann, tab, id)
+}
+
+fn card(tab: BrowserTab) -> Text { tab.texts(css(".turn")).join(" ") }
+
+// B3 is on the map, beside A1 and D1, and no other move can be picked or confirmed.
+fn expect_b3_is_being_sent(tab: BrowserTab) {
+  expect tab.count(css(".farm")) == 3 and card(tab).starts_with("Build a farm on B3")
+  expect card(tab).contains("This move is being sent.")
+  expect tab.count(css(".board button:not([disabled]), .turn button:not([disabled])")) == 0
+}
+
+fn press_if_offered(tab: BrowserTab, target: Str) {
+  if tab.is_visible(target) and tab.is_enabled(target) { tab.click(target) }
+}
+
+// Only problems are announced as alerts.
+fn problems(tab: BrowserTab) -> List<Text> { tab.texts(css("[role=alert]")) }
+
+test "a move that's being sent can't be withdrawn or replaced, and is played once" {
+  play(() => {
+    (ann, tab, id) = about_to_confirm()
+    tab.set_network(each(:offline, :lost_request(3), :lost_reply(3)))
+    tab.click("Make this move")
+    for target in [
+      "Choose again",
+      "B3 in Westmark: empty",
+      "A5 in Westmark: empty",
+      "Shift row 2 east",
+      css(".moves li:last-child button"),
+    ] {
+      press_if_offered(tab, target)
+      expect_b3_is_being_sent(tab)
+      tab.press_in(css(".turn"), "escape")
+      wait(900ms)
+      expect_b3_is_being_sent(tab)
+    }
+
+    tab.set_network(:ok)
+    wait(20s)
+    expect ann.send(Server.games.one(id)).moves == moves_of("A1 D1 B3")
+    expect tab.is_visible("Bo's move") and problems(tab).is_empty()
+  })
+}
+
+test "once the page has given up on a move, it says so, and another can be made" {
+  play(() => {
+    (ann, tab, id) = about_to_confirm()
+    tab.set_network(:offline)
+    tab.click("Make this move")
+    wait(90s)
+    expect card(tab).contains("This move may not have arrived.")
+
+    tab.set_network(:ok)
+    tab.click("Choose again")
+    tab.click("A5 in Westmark: empty")
+    tab.click("Make this move")
+    wait(1m)
+    expect ann.send(Server.games.one(id)).moves == moves_of("A1 D1 A5")
+    expect tab.is_visible("Bo's move") and not tab.screen().contains("may not have")
+    expect problems(tab).is_empty()
+  })
+}
