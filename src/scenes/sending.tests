@@ -1,7 +1,9 @@
 // A move that has been confirmed, on a connection that's slow or has dropped.
+import test_server
 import test_tabs { BrowserTab, css }
-import server/scenarios { TestClient, wait }
-import ../../share/position { moves_of }
+import server/scenarios { TestClient, kill, start, wait }
+import ../../share/narration
+import ../../share/position { Move, moves_of }
 import ../games { make_moves }
 import ../main { play }
 import ../pairing { new_game }
@@ -75,5 +77,68 @@ test "once the page has given up on a move, it says so, and another can be made"
     expect ann.send(Server.games.one(id)).moves == moves_of("A1 D1 A5")
     expect tab.is_visible("Bo's move") and not tab.screen().contains("may not have")
     expect problems(tab).is_empty()
+  })
+}
+
+// The browser only knows of the first.
+type Outage = offline | server_down | requests_lost | replies_lost
+
+fn begin(outage: Outage, tab: BrowserTab) {
+  match outage {
+    :offline => tab.set_network(:offline)
+    :server_down => kill()
+    :requests_lost => tab.set_network(:lost_request(test_server.every_time), only: "/_calls/")
+    :replies_lost => tab.set_network(:lost_reply(test_server.every_time), only: "/_calls/")
+  }
+}
+
+fn end(outage: Outage, tab: BrowserTab) {
+  if outage is :server_down { start([]) } else { tab.set_network(:ok) }
+}
+
+type Press = pick(Move) | choose_again | confirm | escape | look_back | leave_and_return
+
+fn attempt(tab: BrowserTab, press: Press) {
+  match press {
+    :pick(:build(square)) => press_if_offered(tab, css("button[aria-label^='{square.name()} in']"))
+    :pick(move) => press_if_offered(tab, narration.command(move))
+    :choose_again => press_if_offered(tab, "Choose again")
+    :confirm => press_if_offered(tab, css(".turn .primary"))
+    :escape => tab.press_in(css(".turn"), "escape")
+    :look_back => press_if_offered(tab, css(".moves li:first-child button"))
+    :leave_and_return => {
+      tab.click("Rules")
+      if tab.address() == "/rules" { tab.back() }
+    }
+  }
+}
+
+test "whatever she presses in any outage, a move is shown as being sent until it no longer is" (
+  presses: [Press; 6],
+) {
+  set_time_limit(2m)
+  play(() => {
+    ((ann, tab, id), is_long) = (about_to_confirm(), each(false, true))
+    outage = each(Outage.offline, Outage.server_down, Outage.requests_lost, Outage.replies_lost)
+    begin(outage, tab)
+    tab.click("Make this move")
+    for press in presses[..] + [Press.leave_and_return] {
+      attempt(tab, press)
+      wait(1s)
+      expect_b3_is_being_sent(tab)
+    }
+
+    if is_long {
+      wait(1m)
+      expect card(tab).contains("may not have arrived") and tab.is_enabled("Choose again")
+    }
+
+    // Once the page has given up, the move is only played if it had already arrived.
+    end(outage, tab)
+    wait(1m)
+    is_played = not is_long or outage is :replies_lost
+    expect ann.send(Server.games.one(id)).moves
+      == moves_of(if is_played { "A1 D1 B3" } else { "A1 D1" })
+    expect tab.is_visible("Bo's move") == is_played
   })
 }
