@@ -31,6 +31,7 @@
 - The game ends after twelve rounds, and the richer country wins. Farms only decide between equal coins.
 - A game's page, its cards, its emails and the standings all agree on who won.
 - A move is never taken back or made twice, and a game that's over never changes.
+- The page never shows a move as withdrawn while it's still sending it.
 - A game that's over keeps its coins and its winner, in every later release too.
 
 ### Time to move
@@ -61,6 +62,8 @@
 - A name can be in any script. It's refused if it holds a control character, a line break (including U+2028 and U+2029) or a direction mark: U+061C, U+200E, U+200F, U+202A to U+202E, or U+2066 to U+2069.
 - A name that was saved with such characters is shown without them, or as "Unnamed" if that leaves it blank.
 - A move that's sent from a screen that is out of date is refused.
+- From Make this move until the server answers or the page gives up, the page says that the move is being sent. The map and the list of moves can't be pressed meanwhile, and nothing withdraws or replaces it.
+- The page gives up after 30 seconds, and stops sending the move. It says that the move may not have arrived, even on another screen, and offers Try again and Choose again. If the move had arrived, it stands.
 - A player can decline a game until they've made their first move in it. That calls it off, and it counts for nobody.
 - After their first move, a player can resign on either turn. Their opponent then wins, whoever is richer.
 - From the first move, a game's players see when the seven days run out, in their own time zone. Spectators don't.

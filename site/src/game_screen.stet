@@ -5,6 +5,7 @@ import ./game_actions { GameActions }
 import ./layout { Shell }
 import ./notes_panel { NotesPanel }
 import ./seating { seats_of }
+import ./sending
 import ./table { GameTable }
 import ../../src/games { TimeLimit }
 import ../../src/rematches
@@ -33,7 +34,8 @@ view GameScreen(id: Text) at "/games/{id}" in Shell {
     seats={@seats}
     moves={@game.moves}
     status={@game.status}
-    on.move={await Server.games.make_move(id, value.turn, value.move)}
+    sent={sending.moves.get((id, @game.moves.size))}
+    on.move={sending.send(id, value.turn, value.move)}
   >
     if @game.my_side is not none { <NotesPanel game_id={id} seats={@seats}/> }
   </GameTable>

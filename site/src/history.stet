@@ -50,7 +50,13 @@ pub view HarvestChart(seats: Seats, positions: List<Position>) {
 }
 
 // Lists the moves, newest first. `on.view` is given how many had been made after the chosen one.
-pub view Chronicle(seats: Seats, positions: List<Position>, viewed: Int?, on.view: Int) {
+pub view Chronicle(
+  seats: Seats,
+  positions: List<Position>,
+  viewed: Int?,
+  can_view: Bool,
+  on.view: Int,
+) {
   <section aria-labelledby="moves">
     <h2 id="moves">"Moves"</h2>
     if positions.size == 1 { <p class="muted">"Nobody has moved yet."</p> }
@@ -61,6 +67,7 @@ pub view Chronicle(seats: Seats, positions: List<Position>, viewed: Int?, on.vie
           <button
             class="plain {mover(before.turn).name}"
             aria-current={if viewed == after.turn { "step" }}
+            disabled={not can_view}
             on.click={on.view(after.turn)}
           >
             <span class="round">"{before.round()}"</span>

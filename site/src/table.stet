@@ -6,20 +6,23 @@ import ./board { BoardButtons }
 import ./history { Chronicle, HarvestChart, positions_of }
 import ./map { MapPicture }
 import ./scoreboard { Scoreboard }
+import ./sending { Sent }
 import ./turn_panel { LookingBack, Proposal, TurnSummary }
 
 // A move, and the turn that it was chosen for.
 pub data Choice { turn: Int, move: Move }
 
-// `children` go above the list of moves.
+// `sent` is this turn's move, if the server hasn't answered it. `children` go above the list of
+// moves.
 pub view GameTable(
   seats: Seats,
   moves: List<Move>,
   status: Status,
+  sent: Sent? = none,
   on.move: Choice,
   children: view(),
 ) {
-  var choice: Choice? = none
+  var choice: Choice? = sent.map(it => Choice { turn: moves.size, move: it.move })
 
   // While someone is looking back, this is how many of the moves the map shows.
   var viewed: Int? = none
@@ -37,11 +40,15 @@ pub view GameTable(
     none
   }
 
+  // A move can't be taken back once it's on its way, so nothing may seem to do that.
+  live stage = if sent is some(it) and @chosen == it.move { some(it.stage) } else { none }
+  live is_held = @stage is some(:on_its_way)
+
   fn choose(move: Move) {
     @choice = if @chosen == move { none } else { some(Choice { turn: moves.size, move }) }
   }
 
-  <div class="game" on.keydown.escape={(@choice, @viewed) = (none, none)}>
+  <div class="game" on.keydown.escape={if not @is_held { (@choice, @viewed) = (none, none) }}>
     <Scoreboard
       seats={seats}
       position={@shown}
@@ -57,7 +64,7 @@ pub view GameTable(
       <BoardButtons
         seats={seats}
         position={@shown}
-        can_move={@can_move}
+        can_move={@can_move and not @is_held}
         chosen={@chosen}
         on.choose={choose(value)}
       />
@@ -83,7 +90,8 @@ pub view GameTable(
           seats={seats}
           now={@shown}
           move={move}
-          on.confirm={await on.move(Choice { turn: moves.size, move })}
+          stage={@stage}
+          on.confirm={on.move(Choice { turn: moves.size, move })}
           on.cancel={@choice = none}
         />
       } else {
@@ -99,7 +107,13 @@ pub view GameTable(
     <div class="more">
       <HarvestChart seats={seats} positions={@positions}/>
       children()
-      <Chronicle seats={seats} positions={@positions} viewed={@viewed} on.view={@viewed = value}/>
+      <Chronicle
+        seats={seats}
+        positions={@positions}
+        viewed={@viewed}
+        can_view={not @is_held}
+        on.view={@viewed = value}
+      />
     </div>
   </div>
 }

@@ -5,6 +5,7 @@ import ../../share/narration
 import ../../share/position { Move, Position, round_count }
 import ../../share/seats { Seats }
 import ../../share/status { Status }
+import ./sending { Stage }
 
 pub view TurnSummary(seats: Seats, status: Status, now: Position, previous: Position?, on.replay) {
   <header>
@@ -77,18 +78,29 @@ pub view LookingBack(
   </footer>
 }
 
-// Nothing is sent until the player has seen what their move does.
-pub view Proposal(seats: Seats, now: Position, move: Move, on.confirm, on.cancel) {
-  <header><h2>"{narration.command(move)}?"</h2></header>
+// Nothing is sent until the player has seen what their move does. `stage` is none until then.
+pub view Proposal(seats: Seats, now: Position, move: Move, stage: Stage?, on.confirm, on.cancel) {
+  <header>
+    <h2>
+      {narration.command(move)} if stage != some(:on_its_way) { "?" }
+    </h2>
+  </header>
   if now.foul(move) is some(foul) {
     <p class="danger">{foul.reason}</p>
     <footer><button on.click={on.cancel()}>"Choose again"</button></footer>
   } else {
     <Forecast seats={seats} before={now} after={now.after(move)}/>
-    <footer>
-      <button class="primary" autofocus on.click={await on.confirm()}>"Make this move"</button>
-      <button on.click={on.cancel()}>"Choose again"</button>
-    </footer>
+    if stage is some(:on_its_way) {
+      <footer><span class="status primary">"This move is being sent."</span></footer>
+    } else {
+      if stage is some(:given_up) { <p class="danger">"This move may not have arrived."</p> }
+      <footer>
+        <button class="primary" autofocus on.click={on.confirm()}>
+          if stage is some(:given_up) { "Try again" } else { "Make this move" }
+        </button>
+        <button on.click={on.cancel()}>"Choose again"</button>
+      </footer>
+    }
   }
 }
 

@@ -38,7 +38,8 @@ fn problems(tab: BrowserTab) -> List<Text> { tab.texts(css("[role=alert]")) }
 test "a move that's being sent can't be withdrawn or replaced, and is played once" {
   play(() => {
     (ann, tab, id) = about_to_confirm()
-    tab.set_network(each(:offline, :lost_request(3), :lost_reply(3)))
+    always = test_server.every_time
+    tab.set_network(each(:offline, :lost_request(always), :lost_reply(always)))
     tab.click("Make this move")
     for target in [
       "Choose again",
@@ -96,7 +97,7 @@ fn end(outage: Outage, tab: BrowserTab) {
   if outage is :server_down { start([]) } else { tab.set_network(:ok) }
 }
 
-type Press = pick(Move) | choose_again | confirm | escape | look_back | leave_and_return
+type Press = pick(Move) | choose_again | confirm | escape | look_back
 
 fn attempt(tab: BrowserTab, press: Press) {
   match press {
@@ -106,39 +107,104 @@ fn attempt(tab: BrowserTab, press: Press) {
     :confirm => press_if_offered(tab, css(".turn .primary"))
     :escape => tab.press_in(css(".turn"), "escape")
     :look_back => press_if_offered(tab, css(".moves li:first-child button"))
-    :leave_and_return => {
-      tab.click("Rules")
-      if tab.address() == "/rules" { tab.back() }
-    }
   }
 }
 
 test "whatever she presses in any outage, a move is shown as being sent until it no longer is" (
+  outage: Outage,
+  is_long: Bool,
   presses: [Press; 6],
 ) {
   set_time_limit(2m)
   play(() => {
-    ((ann, tab, id), is_long) = (about_to_confirm(), each(false, true))
-    outage = each(Outage.offline, Outage.server_down, Outage.requests_lost, Outage.replies_lost)
+    (ann, tab, id) = about_to_confirm()
     begin(outage, tab)
     tab.click("Make this move")
-    for press in presses[..] + [Press.leave_and_return] {
+    for press in presses {
       attempt(tab, press)
       wait(1s)
       expect_b3_is_being_sent(tab)
     }
 
     if is_long {
-      wait(1m)
+      wait(30s)
       expect card(tab).contains("may not have arrived") and tab.is_enabled("Choose again")
     }
 
     // Once the page has given up, the move is only played if it had already arrived.
     end(outage, tab)
-    wait(1m)
+    wait(20s)
     is_played = not is_long or outage is :replies_lost
     expect ann.send(Server.games.one(id)).moves
       == moves_of(if is_played { "A1 D1 B3" } else { "A1 D1" })
     expect tab.is_visible("Bo's move") == is_played
+  })
+}
+
+test "a move that the page has given up on can be tried again, and is played once" {
+  play(() => {
+    (ann, tab, id) = about_to_confirm()
+    outage = each(Outage.offline, Outage.server_down, Outage.requests_lost)
+    begin(outage, tab)
+    tab.click("Make this move")
+    wait(90s)
+    tab.click("Try again")
+    expect_b3_is_being_sent(tab)
+    end(outage, tab)
+    wait(1m)
+    expect ann.send(Server.games.one(id)).moves == moves_of("A1 D1 B3")
+    expect tab.is_visible("Bo's move") and not tab.screen().contains("moved on")
+  })
+}
+
+test "a request that's still on its way when the page gives up doesn't replace her next move" {
+  play(() => {
+    (ann, tab, id) = about_to_confirm()
+    tab.set_network(:late_request(1m))
+    tab.click("Make this move")
+    begin(:requests_lost, tab)
+    wait(45s)
+    tab.click("Choose again")
+    tab.click("A5 in Westmark: empty")
+    tab.click("Make this move")
+    end(:requests_lost, tab)
+    wait(1m)
+    expect ann.send(Server.games.one(id)).moves == moves_of("A1 D1 A5")
+    expect tab.is_visible("Bo's move") and not tab.screen().contains("moved on")
+  })
+}
+
+test "leaving the screen doesn't withdraw a move, and she's told there if the page gives up" {
+  play(() => {
+    (_, tab, _) = about_to_confirm()
+    tab.set_network(:offline)
+    tab.click("Make this move")
+    tab.click("Rules")
+    wait(90s)
+    expect tab.is_visible("How to play")
+      and tab.screen().contains("Your move may not have arrived.")
+
+    tab.set_network(:ok)
+    tab.back()
+    expect card(tab).starts_with("Build a farm on B3?") and tab.is_enabled("Try again")
+  })
+}
+
+test "coming back to the game offers no other move while one is being sent" {
+  play(() => {
+    (ann, tab, id) = about_to_confirm()
+    outage = each(Outage.offline, Outage.requests_lost)
+    begin(outage, tab)
+    tab.click("Make this move")
+    tab.click("Rules")
+    tab.back()
+    wait(10s)
+
+    // The page keeps the rules on the screen until the move has been answered.
+    expect tab.is_visible("How to play")
+    end(outage, tab)
+    wait(20s)
+    expect ann.send(Server.games.one(id)).moves == moves_of("A1 D1 B3")
+    expect tab.is_visible("Bo's move")
   })
 }
