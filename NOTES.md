@@ -59,6 +59,7 @@
 - The top and bottom rows are never marsh. Marsh dries out when its bend opens, but a farm that was washed away doesn't come back.
 - A shift can't be reversed on the very next turn, but can be later. A farm that's brought home pays 3 again.
 - Two people may share a name. If a game's players do, or one is called You, Westmark or Eastmere, its sentences call them by their countries.
+- That rule ignores capitals in any script, spaces of every kind and wherever they are, invisible characters, and whether an accent was typed as one character or two. Accents themselves count.
 - A name can be in any script. It's refused if it holds a control character, a line break (including U+2028 and U+2029) or a direction mark: U+061C, U+200E, U+200F, U+202A to U+202E, or U+2066 to U+2069.
 - A name that was saved with such characters is shown without them, or as "Unnamed" if that leaves it blank.
 - A move that's sent from a screen that is out of date is refused.

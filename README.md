@@ -67,7 +67,8 @@ NOTES.md has the rules, and what was decided where the brief is silent, such as 
 - That no request panics, by a search of generated ones.
 - Several people acting at once: seven races in up to three dozen orders each, and some 200 generated ones that are compared with a plain model. Also lost replies, crashes and restarts.
 - Which games the standings count, and their places and best scores, against a plain count.
-- That a game's cards and its Game over email name the same winner as its page, and the numbers that are given for a win on farms. A look-alike name can make all three misleading (REVIEWS.md, bug 1).
+- That a game's cards and its Game over email name the same winner as its page, and the numbers that are given for a win on farms.
+- That sentences use the countries when a name differs from the other player's, or from You, Westmark or Eastmere, only in capitals, spaces, invisible characters or how an accent was typed. Letters from different alphabets that merely look alike aren't caught, so "You" with a Cyrillic о still reads as You.
 - That a confirmed move is shown as being sent, whatever is pressed, until the server answers or the page gives up, and isn't sent after that. That's tried offline, with the server down, and with requests or replies lost.
 - That practice is decided by farms too, and that a practice game which was already drawn stays drawn.
 - That each link on the page leads to a screen that its reader can use.

@@ -1,5 +1,6 @@
 // Who is playing each side, and how to speak of them to the person who is looking.
 import ./grid { Side }
+import ./names
 import ./status { Status }
 
 // `mine` is none for a spectator.
@@ -21,8 +22,7 @@ pub fn Seats.whose(self, side: Side) -> Text {
 // If a player's name could be taken for someone else, the countries' names stand in for both.
 fn Seats.clear_name(self, side: Side) -> Str {
   words = [@west, @east, "You", Side.west.country, Side.east.country]
-  are_distinct = Set.of(words.map(word => word.trim().lower_ascii())).size == words.size
-  if are_distinct { @name(side) } else { side.country }
+  if names.are_distinct(words) { @name(side) } else { side.country }
 }
 
 pub fn Seats.is_my_move(self, status: Status) -> Bool { status is :to_move(side) and @mine == side }
