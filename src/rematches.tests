@@ -1,8 +1,9 @@
 import calls { Seen }
 import tasks
-import server/scenarios { TestClient, move_clock }
+import test_tabs
+import server/scenarios { TestClient, kill, move_clock, start }
 import ../share/grid { Side }
-import ../share/position { drawn_game, position_after, whole_game }
+import ../share/position { drawn_game, east_on_farms, position_after, whole_game }
 import ./account { joined, signed_in }
 import ./main { play, play_without_page }
 import ./pairing { new_game, paired }
@@ -79,6 +80,67 @@ test "resigning each rematch at once doesn't hand an idle opponent win after win
     }
 
     expect bo.send(Server.standings.list()).map(row => row.won) == [0, 0]
+  })
+}
+
+// Bo wins three games. He then starts a rematch of the first, opens it and resigns, and starts a
+// rematch of that, which he declines. Returns Ann, Bo and the first three games.
+fn after_two_rematches() -> (TestClient, TestClient, List<Text>) {
+  (ann, bo) = (joined("Ann"), joined("Bo"))
+  var won = List<Text>()
+  for _ in 0..3 {
+    id = paired("Ann", "Bo")
+    make_moves(ann, bo, id, east_on_farms)
+    won.push(id)
+  }
+
+  resigned = bo.send(Server.rematches.start(won[0]))
+  bo.send(moving(resigned, 0, "A1"))
+  bo.send(Server.endings.resign(resigned))
+  bo.send(Server.endings.call_off(bo.send(Server.rematches.start(resigned)), Seen.of(0)))
+  (ann, bo, won)
+}
+
+const two_already = "You've started two rematches since this opponent last moved against you, so you can't start another until they move."
+
+test "a third rematch is refused until the opponent moves, even of another game" {
+  play(() => {
+    (_, bo, won) = after_two_rematches()
+    expect bo.send(Server.rematches.start(won[1])) fails e and e.message == two_already
+    kill()
+    start([])
+    expect bo.send(Server.rematches.start(won[1])) fails e and e.message == two_already
+    expect game_ids(bo).size == 5
+    expect bo.send(Server.standings.list()).map(row => (row.name, row.points))
+      == [("Bo", 6), ("Ann", 2)]
+
+    // He can still go to a rematch that exists, and start one with someone else.
+    expect bo.send(Server.rematches.start(won[0])) == bo.send(Server.rematches.of(won[0]))
+    (cy, with_cy) = (joined("Cy"), paired("Cy", "Bo"))
+    make_moves(cy, bo, with_cy, east_on_farms)
+    expect bo.send(Server.rematches.start(with_cy)) succeeds
+    expect bo.send(Server.rematches.start(won[1])) fails e and e.message == two_already
+  })
+}
+
+test "the opponent can still start a rematch, and their move in it lifts the limit" {
+  play(() => {
+    (ann, bo, won) = after_two_rematches()
+    id = ann.send(Server.rematches.start(won[1]))
+    make_moves(bo, ann, id, "A1 D1")
+    bo.send(Server.endings.resign(id))
+    expect bo.send(Server.rematches.start(won[2])) succeeds
+  })
+}
+
+test "a host can still pair them, which doesn't lift the limit, and the page says why"
+    with test_tabs {
+  play(() => {
+    (_, bo, won) = after_two_rematches()
+    bo.send(Server.endings.call_off(paired("Ann", "Bo"), Seen.of(0)))
+    tab = bo.open_tab("/games/{won[1]}")
+    tab.click("Rematch")
+    expect tab.screen().contains(two_already) and game_ids(bo).size == 6
   })
 }
 
