@@ -188,3 +188,62 @@ test "whatever a player keeps doing, they add two games at most while their oppo
     expect game_ids(player).size <= 3
   })
 }
+
+// Ann meets either Bo or Cy, who never meet each other. The game that's asked for gets up to two
+// moves, and then Westmark ends it.
+type Rival = Int where 1 <= it <= 2
+type Asker = ann | rival | host
+type MoveCount = Int where 0 <= it <= 2
+data Meeting { rival: Rival, asker: Asker, moves: MoveCount }
+
+// The people are numbered from Ann, who is 0.
+type Event = started(by: Int, against: Int) | moved(by: Int, against: Int)
+
+fn rematches_since_their_move(events: [Event], player: Int, opponent: Int) -> Int {
+  their_move = events.find_last_where(it => it == :moved(opponent, player)) else 0
+  events[their_move..].count(it => it == :started(player, opponent))
+}
+
+test "a rematch is refused just when its player has started two since that opponent's last move" (
+  meetings: [Meeting; 20],
+) {
+  set_time_limit(2m)
+  play_without_page(() => {
+    names = ["Ann", "Bo", "Cy"]
+    people = names.map(name => joined(name))
+    var finished = List<(Int, Text)>(), events = List<Event>()
+    earlier = [1, 1, 1, 1, 2, 2, 2, 2].map(rival => Meeting { rival, asker: :host, moves: 2 })
+    for meeting in earlier + meetings[..] {
+      rival = Int(meeting.rival)
+      id = if meeting.asker is :host {
+        paired("Ann", names[rival])
+      } else {
+        (player, opponent) = if meeting.asker is :ann { (0, rival) } else { (rival, 0) }
+        at = finished.find_where(it => it.0 == rival) else continue
+        starting = Server.rematches.start(finished[at].1)
+        if rematches_since_their_move(events, player, opponent) >= 2 {
+          expect people[player].send(starting) fails e and e.message == two_already
+          continue
+        }
+
+        events.push(:started(player, opponent))
+        _ = finished.remove(at)
+        people[player].send(starting)
+      }
+
+      is_ann_west = people[0].send(Server.games.one(id)).my_side == some(:west)
+      banks = if is_ann_west { [0, rival] } else { [rival, 0] }
+      for turn in 0..meeting.moves {
+        people[banks[turn]].send(moving(id, turn, ["A1", "D1"][turn]))
+        events.push(:moved(banks[turn], banks[1 - turn]))
+      }
+
+      if meeting.moves == 0 {
+        people[banks[0]].send(Server.endings.call_off(id, Seen.of(0)))
+      } else {
+        people[banks[0]].send(Server.endings.resign(id))
+        finished.push((rival, id))
+      }
+    }
+  })
+}
