@@ -12,7 +12,7 @@
 - Nobody becomes a host or an admin by an invitation that was waiting when an admin was removed.
 - Hosts are trusted, and may play. A host may pair themselves.
 - Only a host pairs two people, though either of the two can start a rematch of a game that they've finished.
-- One player can't keep starting games by themselves: they can add two at most before their opponent has to move.
+- One player can add two games at most against someone before that person has to move, however many they've played.
 - Nobody plays against themselves, and two people have only one game going at a time.
 - Only a game's two players move in it, each on their own turn. Only a player can resign for themselves.
 - Only a game's two players can read or write its notes. Not even an admin can.
@@ -69,6 +69,7 @@
 - After their first move, a player can resign on either turn. Their opponent then wins, whoever is richer.
 - From the first move, a game's players see when the seven days run out, in their own time zone. Spectators don't.
 - A rematch swaps the banks. Each game can have one, and a game that was called off has none.
+- Once a player has started two rematches against someone since that person's last move in any game between them, their next is refused, with a sentence that says why. One that was declined counts, and one from before this limit doesn't. The opponent's own rematches, a host's pairing and going to a rematch that exists all still work, and none of them lifts the limit.
 - When an admin who has joined is demoted or disabled, every waiting invitation to be a host or an admin is withdrawn, whoever sent it or gave it that role. People tells whoever did it which ones went, in a notice that stays until it's dismissed. Invitations to be a player stay, and so do accounts that have joined.
 - Demoting an admin who is already disabled withdraws them too, but disabling one again doesn't.
 - Only people who have accepted their invitation and aren't disabled can start a game.

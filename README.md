@@ -24,7 +24,7 @@ NOTES.md has the rules, and what was decided where the brief is silent, such as 
 
 **What's accepted.** Each of these is accepted exactly when NOTES.md says, and then saves what was asked for and nothing else, apart from the emails that follow from it:
 - A move, a resignation, a claim of a win on time, and declining or calling off a game. So a player who has waited seven days for a move can always claim the win or call the game off.
-- A host's pairing, which also ends those two people's requests, and a player's rematch, whether the game was won, drawn, resigned or lost on time.
+- A host's pairing, which also ends those two people's requests, and a player's rematch, whether the game was won, drawn, resigned or lost on time. A rematch is refused if they've started two since that opponent last moved against them, and each such move lifts that limit.
 - A note, even once the game is over, and nobody's note ever takes away another player's room. Counting how many of their 250 a player has used is only tested.
 - Asking for a game, or taking that back, and turning one's emails on or off.
 
@@ -32,6 +32,7 @@ NOTES.md has the rules, and what was decided where the brief is silent, such as 
 - Moves are added one at a time, are legal, and are made by the player whose turn it is.
 - No game is removed or given other players, and one that's over never changes.
 - Only a host starts a game, except for a player's rematch of one that they've finished.
+- A player starts two rematches at most against someone until that person moves in a game between them. Rematches from before that limit aren't counted.
 - Nobody plays against themselves, and no change gives two people a second game while they have one going.
 - Only a player who has moved can resign, and only for themselves. A game is only called off by a player who hasn't moved in it, by Westmark once Eastmere is seven days late with their first move, or by a host who isn't playing.
 - Nobody loses on time unless they had moved, it had been their turn for seven days, and their opponent claimed it. Each move restarts the seven days, and nothing else does.
@@ -63,7 +64,6 @@ NOTES.md has the rules, and what was decided where the brief is silent, such as 
 - That a name with a control character or a direction mark is refused wherever it's entered, and that one which was saved earlier is shown without them.
 - That each email is sent on time and once, through outages of the relay, restarts and crashes, and that none follows from a time when its reader's emails were off. Generated runs of moves, waits, outages and switches are compared with a plain model.
 - What each email says, that it has no one else's address, that no move waits for the relay, and that nobody else can tell how a person's switch is set.
-- That a player whose opponent is away can add two games at most, if the two have had just one game. With more, that limit doesn't hold (REVIEWS.md, bug 2).
 - That no request panics, by a search of generated ones.
 - Several people acting at once: seven races in up to three dozen orders each, and some 200 generated ones that are compared with a plain model. Also lost replies, crashes and restarts.
 - Which games the standings count, and their places and best scores, against a plain count.

@@ -27,6 +27,13 @@ pub fn moves_fairly(was: Game?, now: Game?, user_id: Str) -> Bool {
     and before.position().foul(after.moves[turn]) is none
 }
 
+pub fn is_move_between(was: Game?, now: Game?, one_id: Str, other_id: Str) -> Bool {
+  (some(before), some(after)) = (was, now) else return false
+  after.moves.size > before.moves.size
+    and after.side_of(one_id) is not none
+    and after.opponent_of(one_id) == other_id
+}
+
 // Each move starts the next player's seven days, and nothing else does.
 pub fn keeps_time(was: Game?, now: Game?, time: Moment) -> Bool {
   (some(before), some(after)) = (was, now) else return true

@@ -106,12 +106,18 @@ export mutation make_move(edit db: State, edit tx: Tx, id: Text, turn: Int, move
   claim if succeeds and found is some(saved) {
     db.games.row(id) is some(next)
       and next.moves == saved.moves + [move]
-      and db.has_only_saved(old db, id, Game {
-        ..saved,
-        moves: next.moves,
-        moved_at: tx.now,
-        farms_break_ties: true,
-      })
+      and db.has_only_saved(
+        State { ..old db, unanswered_rematches: db.unanswered_rematches },
+        id,
+        Game { ..saved, moves: next.moves, moved_at: tx.now, farms_break_ties: true },
+      )
+  }
+
+  // The opponent can then start two more rematches, and nobody else's count changes.
+  claim if succeeds and found is some(saved) {
+    spec key = (Text(saved.opponent_of(tx.user_id)), tx.user_id)
+    not db.unanswered_rematches.has(key)
+      and db.unanswered_rematches.differs_only_at((old db).unanswered_rematches, key)
   }
 
   var game = access.own_game(db, tx.user_id, id)
@@ -119,6 +125,7 @@ export mutation make_move(edit db: State, edit tx: Tx, id: Text, turn: Int, move
   game.moves.push(move)
   game.moved_at = tx.now
   game.farms_break_ties = true
+  db.unanswered_rematches.remove((game.opponent_of(tx.user_id), tx.user_id))
   db.games.put(id, game)
 }
 

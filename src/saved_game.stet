@@ -37,6 +37,16 @@ pub fn Game.side_of(self, user_id: Str) -> Side? {
   if user_id == @west_id { :west } else if user_id == @east_id { :east } else { none }
 }
 
+// This is for one of the game's players.
+pub fn Game.opponent_of(self, user_id: Str) -> Str {
+  from self
+
+  claim if user_id == @west_id { result == @east_id }
+  claim if user_id == @east_id { result == @west_id }
+
+  if user_id == @west_id { @east_id } else { @west_id }
+}
+
 // The players' ids in a fixed order, whichever bank each is on.
 pub fn Game.pair(self) -> (Text, Text) {
   if @west_id < @east_id { (@west_id, @east_id) } else { (@east_id, @west_id) }

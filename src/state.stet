@@ -6,7 +6,7 @@ import server/saved_state
 import server/store
 import ../share/grid { Side }
 import ../share/position
-import ./game_changes { ends_fairly, keeps_record, keeps_time, moves_fairly }
+import ./game_changes { ends_fairly, is_move_between, keeps_record, keeps_time, moves_fairly }
 import ./outbox
 import ./saved_game { Game }
 import ./roles { Role }
@@ -81,6 +81,10 @@ pub type State {
 
   // When each person who doesn't want emails about their games turned them off, by user id.
   pub emails_off: store.Table<Text, Moment> = store.Table(),
+
+  // How many rematches a player has started since an opponent last moved against them, by the
+  // player's id and then the opponent's.
+  pub unanswered_rematches: store.Table<(Text, Text), Size> = store.Table(),
 }
 
 pub State is store.Tables
@@ -109,7 +113,7 @@ pub State is saved_state.Stored {
   // This runs after every change, whichever mutation, job or sign-up made it. If a rule is broken,
   // nothing is saved. state.tests breaks each one on purpose.
   fn rules(before: State, after: State, edit tx: saved_state.Tx) {
-    State { names, games, requests, notes, reminders: _, emails_off } = after
+    State { names, games, requests, notes, reminders: _, emails_off, unanswered_rematches } = after
     is_host = tx.role >= Role.host.rank()
 
     only_own_name = names.all_changes(before.names, (member_id, _, _) => member_id == tx.user_id)
@@ -122,6 +126,30 @@ pub State is saved_state.Stored {
 
     kept_hosts_pair = tx.keeps_rule("only a host pairs people, but for a rematch", hosts_pair)
     proved require kept_hosts_pair
+
+    rematches_count = games.all_changes(before.games, (_, was, now) => {
+      (none, some(game)) = (was, now) else return true
+      key = (copy tx.user_id, Text(game.opponent_of(tx.user_id)))
+      started = unanswered_rematches.get(key) else 0
+      game.rematch_of is none or (before.unanswered_rematches.get(key) else 0) < started <= 2
+    })
+
+    kept_rematches_count =
+      tx.keeps_rule("each rematch counts toward a limit of two", rematches_count)
+    proved require kept_rematches_count
+
+    counts_stay = unanswered_rematches.all_changes(
+      before.unanswered_rematches,
+      ((player, opponent), was, now) => {
+        (player == tx.user_id and (now else 0) >= (was else 0))
+          or (opponent == tx.user_id
+            and now is none
+            and after.has_move_between(before, player, opponent))
+      },
+    )
+
+    kept_counts_stay = tx.keeps_rule("only the opponent's move lifts that limit", counts_stay)
+    proved require kept_counts_stay
 
     games_stay = games.all_changes(before.games, (_, was, now) => keeps_record(was, now))
     kept_games_stay = tx.keeps_rule("a game keeps its players, and its result", games_stay)
@@ -213,4 +241,12 @@ fn State.is_rematch_by(self, new_game: Game?, user_id: Str) -> Bool {
     and (last.west_id == user_id or last.east_id == user_id)
     and game.west_id == last.east_id
     and game.east_id == last.west_id
+}
+
+// Whether a game between these two has gained a move since `before`.
+fn State.has_move_between(self, before: State, one_id: Str, other_id: Str) -> Bool {
+  not @games.all_changes(
+    before.games,
+    (_, was, now) => not is_move_between(was, now, one_id, other_id),
+  )
 }

@@ -14,7 +14,8 @@ fn note_in(game_id: Str, author: Side, text: NoteText = "Hello") -> Private<Note
 }
 
 // Returns whether the rules let `user_id` make this edit, in a State where Ann is playing Bo, and
-// has finished a game with Di. Her game with Ed was called off.
+// has finished a game with Di. Her game with Ed was called off. Since she last moved against them,
+// Bo has started two rematches and Di one.
 fn is_allowed(user_id: Str, role: Int = 0, make_edit: fn(edit State)) -> Bool {
   var before = State {}
   before.games.insert("1", game_of("ann", "bo", "A1 3<"))
@@ -23,6 +24,8 @@ fn is_allowed(user_id: Str, role: Int = 0, make_edit: fn(edit State)) -> Bool {
   before.notes.insert(("1", 0), note_in("1", :west))
   before.requests.insert("cy", Moment.epoch())
   before.emails_off.insert("cy", Moment.epoch())
+  before.unanswered_rematches.insert(("bo", "ann"), 2)
+  before.unanswered_rematches.insert(("di", "ann"), 1)
   var after = copy before, tx = saved_state.fake_tx(user_id, Moment.epoch(), role)
   make_edit(edit after)
   saved_state.run_rules(before, after, edit tx)
@@ -47,8 +50,33 @@ test "only a host pairs people, but for a rematch" {
   expect not may_add_rematch("ann", "none", game_of("di", "ann"))
 }
 
-fn may_add_rematch(user_id: Str, rematch_of: Text, game: Game) -> Bool {
-  is_allowed(user_id, current => current.games.put("2", Game { ..game, rematch_of }))
+// `count` is saved as how many rematches they've now started against that opponent.
+fn may_add_rematch(user_id: Str, rematch_of: Text, game: Game, count: Size = 2) -> Bool {
+  is_allowed(user_id, current => {
+    current.games.put("2", Game { ..game, rematch_of })
+    current.unanswered_rematches.put((user_id, game.opponent_of(user_id)), count)
+  })
+}
+
+test "each rematch counts toward a limit of two" {
+  expect may_add_rematch("ann", "over", game_of("di", "ann"), count: 1)
+  expect not may_add_rematch("di", "over", game_of("di", "ann"), count: each(1, 3))
+  uncounted = Game { ..game_of("di", "ann"), rematch_of: "over" }
+  expect not is_allowed(each("ann", "di"), host, current => current.games.put("2", uncounted))
+}
+
+fn may_lift_limit(user_id: Str, player_id: Str, script: Str) -> Bool {
+  is_allowed(user_id, host, current => {
+    current.games.put("1", game_of("ann", "bo", script))
+    current.unanswered_rematches.remove((player_id, "ann"))
+  })
+}
+
+test "only the opponent's move lifts that limit" {
+  expect may_lift_limit("ann", "bo", "A1 3< A2") and not may_lift_limit("ann", "di", "A1 3< A2")
+  expect not may_lift_limit(each("ann", "bo", "hal"), "bo", "A1 3<")
+  expect not is_allowed("bo", current => current.unanswered_rematches.put(("bo", "ann"), 1))
+  expect not is_allowed("ann", current => current.unanswered_rematches.put(("di", "ann"), 2))
 }
 
 test "a game keeps its players, and its result" {
