@@ -61,6 +61,7 @@
 - Two people may share a name. If a game's players do, or one is called You, Westmark or Eastmere, its sentences call them by their countries.
 - That rule ignores capitals in any script, spaces of every kind and wherever they are, invisible characters, and whether an accent was typed as one character or two. Accents themselves count.
 - A name can be in any script. It's refused if it holds a control character, a line break (including U+2028 and U+2029) or a direction mark: U+061C, U+200E, U+200F, U+202A to U+202E, or U+2066 to U+2069.
+- Any name wraps or is cut short, on every screen from 320 pixels wide up.
 - A name that was saved with such characters is shown without them, or as "Unnamed" if that leaves it blank.
 - A move that's sent from a screen that is out of date is refused.
 - From Make this move until the server answers or the page gives up, the page says that the move is being sent. The map and the list of moves can't be pressed meanwhile, and nothing withdraws or replaces it.

@@ -4,7 +4,7 @@ A land game for two friends. On your turn you build a farm, or bend the river th
 
     ADMIN_EMAIL=you@example.com ADMIN_PASSWORD=a-long-password stet run --watch
 
-Open http://127.0.0.1:8081, and sign in with those. An admin is also a host. Have a friend create an account (each email is printed, including their code), and start a game under **Pair**. With no settings the server still starts, but has no host, so there's only practice. Admins make other hosts under **People**, and can demote or disable each other. `stet test` runs the tests. Both commands need Node 22.15 or later.
+Open http://127.0.0.1:8081, and sign in with those. An admin is also a host. Have a friend create an account (each email is printed, including their code), and start a game under **Pair**. With no settings the server still starts, but has no host, so there's only practice. Admins make other hosts under **People**, and can demote or disable each other. `stet test` runs the tests. Both commands need Node 22.15 or later, and the tests of layout need Chromium.
 
 NOTES.md has the rules, and what was decided where the brief is silent, such as when a farm is washed away.
 
@@ -71,6 +71,7 @@ NOTES.md has the rules, and what was decided where the brief is silent, such as 
 - That sentences use the countries when a name differs from the other player's, or from You, Westmark or Eastmere, only in capitals, spaces, invisible characters or how an accent was typed. Letters from different alphabets that merely look alike aren't caught, so "You" with a Cyrillic о still reads as You.
 - That a confirmed move is shown as being sent, whatever is pressed, until the server answers or the page gives up, and isn't sent after that. That's tried offline, with the server down, and with requests or replies lost.
 - That practice is decided by farms too, and that a practice game which was already drawn stays drawn.
+- That the longest names fit each screen that shows one, which is measured in Chromium at four widths from 320 pixels.
 - That each link on the page leads to a screen that its reader can use.
 - The other lists, accounts and roles, the computer's play, and all that the page shows.
 

@@ -34,4 +34,4 @@ small { margin-top: auto }
 
 .score { display: flex; gap: 0.5rem; align-items: center; margin: 0 }
 .score::before { content: ""; flex: none; width: 0.6rem; height: 0.6rem; border-radius: 50%; background: var(--paint) }
-.score strong { margin: 0 0.25rem 0 auto; font-variant-numeric: tabular-nums }
+.score strong { flex: none; margin: 0 0.25rem 0 auto; font-variant-numeric: tabular-nums }

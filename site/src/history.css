@@ -21,4 +21,3 @@ ol, li { margin: 0; padding: 0; list-style: none }
 
 .moves button:is(:hover, [aria-current]) { background: color-mix(in srgb, var(--land) 35%, var(--background)) }
 .moves .round { flex: 0 0 1.1rem; text-align: end }
-.story { min-width: 0; overflow-wrap: anywhere }

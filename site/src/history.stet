@@ -71,7 +71,7 @@ pub view Chronicle(
             on.click={on.view(after.turn)}
           >
             <span class="round">"{before.round()}"</span>
-            <span class="story">{narration.news(seats, before, after)}</span>
+            <span class="story has-name">{narration.news(seats, before, after)}</span>
           </button>
         </li>
       }

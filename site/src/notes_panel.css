@@ -15,7 +15,8 @@ small { color: var(--muted-foreground); font-size: 0.75rem; font-weight: 400 }
 }
 
 .note.mine { align-self: end }
-.note p { margin: 0; overflow-wrap: anywhere }
+.note p { margin: 0 }
+.note small { display: block }
 form { max-width: none }
 form div { flex: 1 }
 input { width: 100% }

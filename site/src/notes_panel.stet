@@ -16,7 +16,7 @@ pub view NotesPanel(game_id: Text, seats: Seats) {
         for note in (@passed else []) {
           <div class="note {note.author.name}" class.mine={seats.mine == note.author}>
             <p>{note.text}</p>
-            <small>
+            <small class="has-name">
               <bdi>{seats.who(note.author)}</bdi> ", "
               <RelativeTime at={note.sent_at} is_past={true}/>
             </small>

@@ -1,6 +1,6 @@
 header { display: flex; margin: 0; gap: 1rem; align-items: center; justify-content: space-between }
-h2 { display: flex; gap: 0.5rem; align-items: center; margin: 0; font-family: var(--font-heading); font-size: 1.3rem; overflow-wrap: anywhere }
-p { margin: 0; overflow-wrap: anywhere }
+h2 { display: flex; gap: 0.5rem; align-items: center; margin: 0; font-family: var(--font-heading); font-size: 1.3rem }
+p { margin: 0 }
 footer { display: flex; justify-content: start; flex-wrap: wrap; gap: 0.5rem; margin-top: auto }
 
 .round { color: var(--muted-foreground); white-space: nowrap }

@@ -111,7 +111,7 @@ view Forecast(seats: Seats, before: Position, after: Position) {
   <ul class="forecast">
     for side in Side.all {
       (was, will_be) = (before.harvest().of(side), after.harvest().of(side))
-      <li class={side.name}>
+      <li class="has-name {side.name}">
         "{seats.whose(side)} harvest "
         <strong>
           if was == will_be { "stays {was}" } else { "{was} → {will_be}" }

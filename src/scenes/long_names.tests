@@ -29,8 +29,21 @@ test "a long name's harvest stays inside its card" {
 
 // Nothing may spill out of these, though a line inside one may be cut short.
 const boxes: List<Text> = [
-  "html", ".shell > header", "main", "main > header", ".card", ".country", ".game-card", ".note",
-  ".thread", ".moves button", ".list > li", ".bank", "[role=alert]", "[role=status]", "[data-kind]",
+  "html",
+  ".shell > header",
+  "main",
+  "main > header",
+  ".card",
+  ".country",
+  ".game-card",
+  ".note",
+  ".thread",
+  ".moves button",
+  ".list > li",
+  ".bank",
+  "#notices [role=alert]",
+  "[role=status]",
+  "[data-kind]",
 ]
 
 fn expect_it_fits(tab: BrowserTab) {
@@ -84,6 +97,11 @@ test "whatever people are called, every screen fits its window" {
     tab.click(css(".moves li:first-child button"))
     expect_it_fits(tab)
 
+    tab.visit("/games/{resigned}")
+    tab.click("Rematch")
+    expect tab.has_text(css("#notices"), "already have a game going")
+    expect_it_fits(tab)
+
     tab.visit("/host")
     tab.type(css(".west select"), "{stem}1 ({address_of("admin")})")
     tab.type(css(".east select"), "{stem}2 ({address_of("Bo")})")
@@ -96,5 +114,18 @@ test "whatever people are called, every screen fits its window" {
     tab.click("Disable")
     expect becomes_true(5s, () => tab.screen().contains("Withdrew 1 waiting invitation"))
     expect_it_fits(tab)
+  })
+}
+
+test "a long name doesn't squeeze its coins onto two lines of a card" {
+  play(() => {
+    (ann, bo, id) = new_game()
+    _ = bo.send(Server.account.rename(Edit.of("Bo", "W".repeat(100))))
+    make_moves(ann, bo, id, "A1 D1 A2 D2 A3 D3")
+    tab = ann.open_tab("/")
+    tab.resize(320, 800)
+    expect tab.texts(css(".score strong")) == ["18", "18"]
+    expect tab.bounding_box(css(".score.east")).height
+      == tab.bounding_box(css(".score.west")).height
   })
 }
