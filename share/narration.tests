@@ -1,7 +1,7 @@
 import ./position { move_of, position_of }
 import ./river { square }
 
-const bos_view = Seats { west: "Ann", east: "Bo", mine: :east }
+const bos_view = Seats("Ann", "Bo", :east)
 
 fn effects_of(script: Str, word: Str) -> List<Text> {
   before = position_of(script)

@@ -4,7 +4,12 @@ import ./names
 import ./status { Status }
 
 // `mine` is none for a spectator.
-pub data Seats { west: Text, east: Text, mine: Side? }
+pub type Seats { west: Text, east: Text, pub readonly mine: Side?, are_names_clear: Bool }
+
+pub fn Seats.new(west: Str, east: Str, mine: Side?) -> Seats {
+  words: List<Text> = [west, east, "You", Side.west.country, Side.east.country]
+  Seats { west, east, mine, are_names_clear: names.are_distinct(words) }
+}
 
 pub fn Seats.name(self, side: Side) -> Str {
   if side is :west { @west } else { @east }
@@ -21,8 +26,7 @@ pub fn Seats.whose(self, side: Side) -> Text {
 
 // If a player's name could be taken for someone else, the countries' names stand in for both.
 fn Seats.clear_name(self, side: Side) -> Str {
-  words = [@west, @east, "You", Side.west.country, Side.east.country]
-  if names.are_distinct(words) { @name(side) } else { side.country }
+  if @are_names_clear { @name(side) } else { side.country }
 }
 
 pub fn Seats.is_my_move(self, status: Status) -> Bool { status is :to_move(side) and @mine == side }

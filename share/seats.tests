@@ -1,7 +1,7 @@
 import unicode
 
 test "someone who has lost isn't told that they won, whatever their opponent is called" {
-  seats = Seats { west: each("You", "Sam"), east: "Sam", mine: :east }
+  seats = Seats(each("You", "Sam"), "Sam", :east)
   expect seats.headline(:won(:west)) == "Westmark won"
 }
 
@@ -26,7 +26,7 @@ test "whatever the players are called, a sentence about one can't be taken to me
 ) {
   for west in awkward_names {
     for east in awkward_names {
-      seats = Seats { west, east, mine }
+      seats = Seats(west, east, mine)
       expect reading_of(seats, seats.who(side)) == [side]
       expect seats.whose(side) == (if mine == side { "Your" } else { "{seats.who(side)}'s" })
     }
@@ -85,7 +85,7 @@ fn with_blanks(name: Str, picks: [u8; 4]) -> Text {
 }
 
 fn are_called_by_country(west: Text, east: Text) -> Bool {
-  seats = Seats { west, east, mine: none }
+  seats = Seats(west, east, none)
   called = [seats.who(:west), seats.who(:east)]
   expect called == ["Westmark", "Eastmere"] or called == [west, east]
   called == ["Westmark", "Eastmere"]

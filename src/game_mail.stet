@@ -94,5 +94,5 @@ pub fn recipient(db: State, accounts: Members, email: Email, now: Moment) -> Mem
 pub fn letter_for(db: State, email: Email, now: Moment, site_url: Href) -> Letter {
   game = db.games.get(email.game_id) else panic("no game is removed")
   (west, east) = (account.name_of(db, game.west_id), account.name_of(db, game.east_id))
-  letters.write(email, game, Seats { west, east, mine: email.reader }, now, site_url)
+  letters.write(email, game, Seats(west, east, email.reader), now, site_url)
 }

@@ -80,11 +80,7 @@ view PracticeScreen() at "/practice" in Shell {
 }
 
 fn seats_for(mine: Side, name: Str) -> Seats {
-  if mine is :west {
-    Seats { west: name, east: "Computer", mine }
-  } else {
-    Seats { west: "Computer", east: name, mine }
-  }
+  if mine is :west { Seats(name, "Computer", mine) } else { Seats("Computer", name, mine) }
 }
 
 // Another tab may have moved since this one was drawn, and then this does nothing.

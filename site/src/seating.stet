@@ -2,6 +2,4 @@
 import ../../share/seats { Seats }
 import ../../src/games { ShownGame }
 
-pub fn seats_of(game: ShownGame) -> Seats {
-  Seats { west: game.west, east: game.east, mine: game.my_side }
-}
+pub fn seats_of(game: ShownGame) -> Seats { Seats(game.west, game.east, game.my_side) }
