@@ -1,7 +1,8 @@
 # Notes
 
 ## Open questions for the owner
-- Should games that were drawn before farms broke ties be decided again? They aren't, since a game that's over keeps its result. So an old draw with unequal farms is still a draw, and still worth a point each.
+- Should installing this release withdraw the waiting invitations to be a host or an admin? It doesn't, since nothing records whether an admin was removed earlier. If one was, in the week before, withdraw them under People.
+- Should a name that has nothing visible in it be replaced by its country? It isn't, unless both players' names are like that, so a sentence can read " won on farms".
 
 ## Rules that must always hold
 
@@ -36,6 +37,7 @@
 
 ### Time to move
 - A player is *late* once it has been their turn for seven days (168 hours) or more, counted from the last move by the server's clock. Nothing but a move restarts that count. Practice has no time limit.
+- The seven days keep running while a player is disabled, and while the server is down.
 - If both have moved, a late player's opponent can claim the win, and nobody else can. They win whoever is richer, and the coins stay as they were. The standings, rematches and notes treat it as a resignation.
 - If Eastmere is late with their first move, they never took up the game. Westmark can call it off, and it counts for nobody.
 - Nothing ends by itself. A late player can still move or resign, and a claim that arrives after that is refused.

@@ -78,7 +78,7 @@ NOTES.md has the rules, and what was decided where the brief is silent, such as 
 ## Where things are
 - share/ has the rules of play and the game's sentences, which the server and the page both use. Start at share/position.stet.
 - src/ is the server. src/state.stet has what it saves and the rules for that, and src/access.stet says who may do what. src/emails.stet says when each email about a game is due, src/outbox.stet saves it, src/letters.stet words it, and src/game_mail.stet sends it. src/scenes/ tests the page, with a tab for each person.
-- site/ is the page. site/src/table.stet lays out a game.
+- site/ is the page. site/src/table.stet lays out a game, and site/src/sending.stet sends a move.
 
 The page uses Stet's look, data table, dialog, menus, toasts, avatars, icons and relative times. It leaves out the combobox, since a plain select is enough for a circle of friends, and tabs, since a game's notes and moves fit beside the map. The harvest chart is drawn by hand, as there's no part for charts.
 

@@ -1,4 +1,5 @@
 # Reviews
+Bugs 1 to 4 have since been fixed, and so has the point about a removed admin's invitations. The owner has left the other points as they are.
 
 ## 2027-01-08, of cf2d4b8
 There are two bugs. Neither loses data or changes a saved result.
