@@ -10,15 +10,17 @@ pub fn play(scene: fn()) { play_on(main, scene) }
 // one.
 pub fn play_without_page(scene: fn()) { play_on(serve_without_page, scene) }
 
-// Runs a scene that starts the server itself.
-pub fn play_unstarted(scene: fn()) { play_on(main, autostart: false, scene) }
+// Runs a scene that starts the server itself. If it also plays the mail relay, `relay` says where.
+pub fn play_unstarted(relay: Str? = none, scene: fn()) {
+  play_on(main, autostart: false, relay: relay, scene)
+}
 
 // Put any settings that the server needs here, as in "LIMIT=5".
-fn play_on(server: concurrent fn() -> u8, autostart: Bool = true, scene: fn()) {
+fn play_on(server: concurrent fn() -> u8, autostart: Bool = true, relay: Str? = none, scene: fn()) {
   settings: [Str] = [
     "ADMIN_EMAIL=admin@example.com",
     "ADMIN_PASSWORD=a-password",
-    "SMTP={scenarios.mail_relay_address("smtp")}",
+    "SMTP={relay else scenarios.mail_relay_address("smtp")}",
     "MAIL_FROM=app@example.com",
     "SITE_URL=https://app.example",
   ]

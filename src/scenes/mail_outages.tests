@@ -9,6 +9,7 @@ import ../game_mail { inbox, news, titles }
 import ../games { make_moves }
 import ../main { play, play_unstarted }
 import ../pairing { new_game, paired }
+import ../rematches
 import ../saved_game { Game }
 
 with scenarios
@@ -54,6 +55,40 @@ test "an email outlasts three days without a relay, and a restart" {
     set_peer("smtp", :ok)
     wait(15m)
     expect titles(since, "Bo") == ["Game over"]
+  })
+}
+
+test "an email is tried for four days and then given up, which changes no result" {
+  play(() => {
+    ((ann, bo, id), since, outage) = (new_game(), checkpoint(), each(95h, 97h))
+    make_moves(ann, bo, id, "A1 D1")
+    set_peer("smtp", :down)
+    ann.send(Server.endings.resign(id))
+    wait(outage)
+    set_peer("smtp", :ok)
+    expected: List<Text> = if outage < 96h { ["Game over"] } else { [] }
+    wait(1h)
+    expect titles(since, "Bo") == expected
+    wait(240h)
+    expect titles(since, "Bo") == expected
+    expect bo.send(Server.games.one(id)).status.winner() == :east
+  })
+}
+
+test "an email that the relay refuses for good isn't tried again, and the next one is sent" {
+  play(() => {
+    (ann, bo, id) = new_game()
+    make_moves(ann, bo, id, "A1 D1")
+    set_peer("smtp", :status(550))
+    ann.send(Server.endings.resign(id))
+    wait(1m)
+    set_peer("smtp", :ok)
+    back = checkpoint()
+    wait(2h)
+    expect inbox(back, "Bo").is_empty()
+    _ = ann.send(Server.rematches.start(id))
+    wait(17m)
+    expect titles(back, "Bo") == ["Your move"]
   })
 }
 
