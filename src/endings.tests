@@ -1,6 +1,6 @@
 import calls { ExportCall }
 import tasks
-import server/scenarios { kill, move_clock, start, wait }
+import server/scenarios { kill, move_clock, send_sigterm, start, wait }
 import ../share/farms { Coins }
 import ../share/grid { Side }
 import ../share/position { position_after, whole_game }
@@ -10,6 +10,7 @@ import ./games { make_moves, moving }
 import ./main { play, play_without_page }
 import ./notes
 import ./pairing { new_game, paired }
+import ./people { id_of }
 
 with scenarios
 
@@ -114,6 +115,29 @@ test "only the waiting player can claim the win, whoever is richer, and a note o
     expect game.status == :timed_out(:west) and game.status.winner() == :east
     expect position_after(game.moves).coins == Coins { west: 3, east: 0 }
     expect bo.send(claiming(id, 2)) fails e and e.message == "This game is already over."
+  })
+}
+
+test "the seven days keep running while a player is disabled" {
+  play(() => {
+    ((ann, bo, id), host) = (new_game(), signed_in("admin"))
+    make_moves(ann, bo, id, "A1 D1 A2")
+    _ = host.send(Server.people.set_disabled(id_of(host, "Bo"), true))
+    wait(168h)
+    ann.send(claiming(id, 3))
+    expect ann.send(Server.games.one(id)).status == :timed_out(:east)
+  })
+}
+
+test "the seven days keep running while the server is stopped" {
+  play(() => {
+    (ann, bo, id) = new_game()
+    make_moves(ann, bo, id, "A1 D1 A2")
+    send_sigterm()
+    wait(169h)
+    start([])
+    ann.send(claiming(id, 3))
+    expect ann.send(Server.games.one(id)).status == :timed_out(:east)
   })
 }
 

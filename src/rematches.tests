@@ -3,9 +3,10 @@ import tasks
 import test_tabs
 import server/scenarios { TestClient, kill, move_clock, start }
 import ../share/grid { Side }
-import ../share/position { drawn_game, east_on_farms, position_after, whole_game }
+import ../share/position { drawn_game, east_on_farms, moves_of, position_after, whole_game }
 import ./account { joined, signed_in }
-import ./main { play, play_without_page }
+import ./earlier_release { save_as_earlier_release }
+import ./main { play, play_unstarted, play_without_page }
 import ./pairing { new_game, paired }
 import ./people { id_of }
 import ./endings
@@ -141,6 +142,34 @@ test "a host can still pair them, which doesn't lift the limit, and the page say
     tab = bo.open_tab("/games/{won[1]}")
     tab.click("Rematch")
     expect tab.screen().contains(two_already) and game_ids(bo).size == 6
+  })
+}
+
+test "rematches that were started before there was a limit don't count toward it" {
+  play_unstarted(() => {
+    save_as_earlier_release(east_on_farms, (saved, game) => {
+      saved.games.put("2", game)
+      saved.games.put("3", game)
+      saved.games.put("4", Game {
+        west_id: game.east_id,
+        east_id: game.west_id,
+        moves: moves_of("A1"),
+        ending: :resigned(:west),
+        rematch_of: "1",
+        moved_at: game.moved_at,
+      })
+
+      saved.games.put("5", Game { ..game, moves: [], ending: :called_off, rematch_of: "4" })
+    })
+
+    start([])
+    bo = signed_in("Bo")
+    resigned = bo.send(Server.rematches.start("2"))
+    bo.send(moving(resigned, 0, "A1"))
+    bo.send(Server.endings.resign(resigned))
+    bo.send(Server.endings.call_off(bo.send(Server.rematches.start(resigned)), Seen.of(0)))
+    expect bo.send(Server.rematches.start("3")) fails e and e.message == two_already
+    expect game_ids(bo).size == 7
   })
 }
 

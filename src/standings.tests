@@ -1,5 +1,5 @@
 import calls { Seen }
-import test_tabs { css }
+import test_tabs { BrowserTab, css }
 import server/backend { fake_user }
 import server/scenarios { kill, start }
 import ../share/position {
@@ -11,6 +11,11 @@ import ./games { make_moves }
 import ./main { play }
 import ./pairing { new_game, paired }
 import ./saved_game { Ending }
+
+// Each row's place, points, wins, draws, losses and most coins.
+fn figures(tab: BrowserTab) -> List<Text> {
+  tab.texts(css("tbody tr > :not(:has(.player))")).chunks(6).map(row => row.join(" "))
+}
 
 test "the standings count wins, draws and resignations, and no other game"
     with scenarios, test_tabs {
@@ -29,8 +34,7 @@ test "the standings count wins, draws and resignations, and no other game"
 
     tab.reload()
     expect tab.texts(css(".player .name")) == ["Ann", "Bo", "Cy", "Di"]
-    expect tab.texts(css("tbody tr > :not(:has(.player))")).chunks(6).map(row => row.join(" "))
-      == ["1 4 2 0 0 162", "2 1 0 1 1 225", "2 1 0 1 0 225", "4 0 0 0 1 3"]
+    expect figures(tab) == ["1 4 2 0 0 162", "2 1 0 1 1 225", "2 1 0 1 0 225", "4 0 0 0 1 3"]
     expect tab.texts(css(".player:has(.badge) .name")) == ["Bo"]
   })
 }
@@ -47,8 +51,23 @@ test "a win on farms is worth two points and no coins, after a restart too"
     start([])
     tab = bo.open_tab("/standings")
     expect tab.texts(css(".player .name")) == ["Bo", "Ann"]
-    expect tab.texts(css("tbody tr > :not(:has(.player))")).chunks(6).map(row => row.join(" "))
-      == ["1 5 2 1 1 225", "2 3 1 1 2 225"]
+    expect figures(tab) == ["1 5 2 1 1 225", "2 3 1 1 2 225"]
+  })
+}
+
+test "of two people who share a place, the one who has had more coins is listed first"
+    with scenarios, test_tabs {
+  play(() => {
+    ((ann, bo, first), cy, di) = (new_game(), joined("Cy"), joined("Di"))
+    make_moves(ann, bo, first, "A1 D1")
+    bo.send(Server.endings.resign(first))
+    second = paired("Cy", "Di")
+    make_moves(cy, di, second, "A1 D1 A2 D2")
+    di.send(Server.endings.resign(second))
+
+    tab = bo.open_tab("/standings")
+    expect tab.texts(css(".player .name")) == ["Cy", "Ann", "Di", "Bo"]
+    expect figures(tab) == ["1 2 1 0 0 9", "1 2 1 0 0 3", "3 0 0 0 1 9", "3 0 0 0 1 3"]
   })
 }
 

@@ -5,8 +5,9 @@ import server/scenarios { wait }
 import ../../share/position { whole_game }
 import ../account { joined }
 import ../endings
-import ../games { make_moves }
+import ../games { make_moves, moving }
 import ../main { play }
+import ../notes
 import ../pairing { new_game, paired }
 
 with scenarios, test_tabs
@@ -64,5 +65,26 @@ test "the six latest games of other people are offered to watch, unless they wer
 
     expect ann.open_tab("/").texts(css("#to-watch .east span"))
       == ["P8", "P7", "P6", "P4", "P3", "P2"]
+  })
+}
+
+test "a start, a move or an end brings a game to the front of those to watch, and a note doesn't" {
+  play(() => {
+    ((ann, _, anns), cy, _, ed) = (new_game(), joined("Cy"), joined("Di"), joined("Ed"))
+    wait(1m)
+    cys = paired("Cy", "Di")
+    (tab, westmarks) = (ed.open_tab("/"), css("#to-watch .west span"))
+    expect tab.texts(westmarks) == ["Cy", "Ann"]
+    wait(1m)
+    for (player, call, order) in [
+      (copy ann, moving(anns, 0, "A1"), "Ann Cy"),
+      (copy cy, Server.notes.send(cys, "Good luck"), "Ann Cy"),
+      (cy, moving(cys, 0, "A1"), "Cy Ann"),
+      (ann, Server.endings.resign(anns), "Ann Cy"),
+    ] {
+      player.send(call)
+      wait(1m)
+      expect tab.texts(westmarks).join(" ") == order
+    }
   })
 }

@@ -51,6 +51,29 @@ test "a move is previewed, and isn't made until it's confirmed" {
   })
 }
 
+test "a second press or Escape drops a chosen move, and Escape ends looking back" {
+  play(() => {
+    (ann, bo, id) = new_game()
+    make_moves(ann, bo, id, "A1 D1")
+    tab = ann.open_tab("/games/{id}")
+    choose_square(tab, "B3")
+    expect tab.count(css(".farm")) == 3
+    choose_square(tab, "B3")
+    expect tab.count(css(".farm")) == 2
+
+    choose_square(tab, "B3")
+    expect tab.count(css(".farm")) == 3 and not tab.is_visible("Your move")
+    tab.press("escape")
+    expect tab.count(css(".farm")) == 2 and tab.is_visible("Your move")
+
+    tab.click(css(".story", text: "You built a farm on A1."))
+    expect tab.is_visible("Move 1 of 2") and not tab.is_visible("Your move")
+    tab.press("escape")
+    expect tab.is_visible("Your move")
+    expect ann.send(Server.games.one(id)).moves == moves_of("A1 D1")
+  })
+}
+
 test "only legal moves are lit, and choosing another says what's wrong with it" {
   play(() => {
     (ann, bo, id) = new_game()
