@@ -6,7 +6,10 @@ import server/saved_state
 import server/store
 import ../share/grid { Side }
 import ../share/position
-import ./game_changes { ends_fairly, is_move_between, keeps_record, keeps_time, moves_fairly }
+import ./game_changes {
+  counts_each_rematch, ends_fairly, keeps_record, keeps_rematch_counts, keeps_time, moves_fairly,
+  starts_fairly,
+}
 import ./outbox
 import ./saved_game { Game }
 import ./roles { Role }
@@ -113,90 +116,27 @@ pub State is saved_state.Stored {
   // This runs after every change, whichever mutation, job or sign-up made it. If a rule is broken,
   // nothing is saved. state.tests breaks each one on purpose.
   fn rules(before: State, after: State, edit tx: saved_state.Tx) {
-    State { names, games, requests, notes, reminders: _, emails_off, unanswered_rematches } = after
-    is_host = tx.role >= Role.host.rank()
+    // A new table won't compile until it's listed here, so that its rules aren't forgotten.
+    State {
+      names: _,
+      games: _,
+      requests: _,
+      notes: _,
+      reminders: _,
+      emails_off: _,
+      unanswered_rematches: _,
+    } = after
 
-    only_own_name = names.all_changes(before.names, (member_id, _, _) => member_id == tx.user_id)
-    kept_names = tx.keeps_rule("only a host can set someone else's name", only_own_name or is_host)
-    proved require kept_names
+    keep_rules_on_people(before, after, edit tx)
+    keep_rules_on_games(before, after, edit tx)
+    keep_limit_on_rematches(before, after, edit tx)
+    keep_rule_on_notes(before, after, edit tx)
 
-    hosts_pair = games.all_changes(before.games, (_, was, now) => {
-      was is not none or is_host or before.is_rematch_by(now, tx.user_id)
-    })
-
-    kept_hosts_pair = tx.keeps_rule("only a host pairs people, but for a rematch", hosts_pair)
-    proved require kept_hosts_pair
-
-    rematches_count = games.all_changes(before.games, (_, was, now) => {
-      (none, some(game)) = (was, now) else return true
-      key = (copy tx.user_id, Text(game.opponent_of(tx.user_id)))
-      started = unanswered_rematches.get(key) else 0
-      game.rematch_of is none or (before.unanswered_rematches.get(key) else 0) < started <= 2
-    })
-
-    kept_rematches_count =
-      tx.keeps_rule("each rematch counts toward a limit of two", rematches_count)
-    proved require kept_rematches_count
-
-    counts_stay = unanswered_rematches.all_changes(
-      before.unanswered_rematches,
-      ((player, opponent), was, now) => {
-        (player == tx.user_id and (now else 0) >= (was else 0))
-          or (opponent == tx.user_id
-            and now is none
-            and after.has_move_between(before, player, opponent))
-      },
-    )
-
-    kept_counts_stay = tx.keeps_rule("only the opponent's move lifts that limit", counts_stay)
-    proved require kept_counts_stay
-
-    games_stay = games.all_changes(before.games, (_, was, now) => keeps_record(was, now))
-    kept_games_stay = tx.keeps_rule("a game keeps its players, and its result", games_stay)
-    proved require kept_games_stay
-
-    fair_moves =
-      games.all_changes(before.games, (_, was, now) => moves_fairly(was, now, tx.user_id))
-    kept_fair_moves = tx.keeps_rule("each move is legal, and made in turn", fair_moves)
-    proved require kept_fair_moves
-
-    fair_times = games.all_changes(before.games, (_, was, now) => keeps_time(was, now, tx.now))
-    kept_fair_times = tx.keeps_rule("the seven days are counted from the last move", fair_times)
-    proved require kept_fair_times
-
-    fair_ends = games.all_changes(
-      before.games,
-      (_, was, now) => ends_fairly(was, now, tx.user_id, is_host, tx.now),
-    )
-    kept_fair_ends = tx.keeps_rule("nobody escapes a game, or resigns for another", fair_ends)
-    proved require kept_fair_ends
-
-    // The index of pairs checks this on each save. The proof doesn't rely on its being right.
+    // The index of pairs checks this on each save. The proof doesn't rely on its being right. It
+    // stays in this function, which needs a `proved require` of its own to pass on those above.
     if not tx.skips_proof {
       proved require if before.are_pairings_sound() { after.are_pairings_sound() }
     }
-
-    own_requests = requests.all_changes(before.requests, (id, _, now) => {
-      id == tx.user_id or (is_host and now is none)
-    })
-
-    kept_own_requests = tx.keeps_rule("people only ask for a game for themselves", own_requests)
-    proved require kept_own_requests
-
-    own_notes = notes.all_changes(before.notes, ((game_id, _), was, now) => {
-      note = now?.read(private_rows.read_as(game_id)) else return false
-      was is none and games.get(game_id)?.side_of(tx.user_id) == note.author
-    })
-
-    kept_own_notes = tx.keeps_rule(
-      "only a game's players write notes, as themselves, and none is changed",
-      own_notes,
-    )
-    proved require kept_own_notes
-
-    own_switch = emails_off.all_changes(before.emails_off, (id, _, _) => id == tx.user_id)
-    kept_own_switch = tx.keeps_rule("people only switch their own emails", own_switch)
-    proved require kept_own_switch
   }
 
   // This also runs when a new release starts, so one whose rules would spoil old games can't.
@@ -209,6 +149,87 @@ pub State is saved_state.Stored {
     kept_are_legal = checks.keeps_rule("every game can be replayed", are_legal)
     proved require kept_are_legal
   }
+}
+
+fn keep_rules_on_people(before: State, after: State, edit tx: saved_state.Tx) {
+  is_host = tx.role >= Role.host.rank()
+
+  only_own_name = after.names.all_changes(before.names, (id, _, _) => id == tx.user_id)
+  kept_names = tx.keeps_rule("only a host can set someone else's name", only_own_name or is_host)
+  proved require kept_names
+
+  own_requests = after.requests.all_changes(before.requests, (id, _, request) => {
+    id == tx.user_id or (is_host and request is none)
+  })
+
+  kept_own_requests = tx.keeps_rule("people only ask for a game for themselves", own_requests)
+  proved require kept_own_requests
+
+  own_switch = after.emails_off.all_changes(before.emails_off, (id, _, _) => id == tx.user_id)
+  kept_own_switch = tx.keeps_rule("people only switch their own emails", own_switch)
+  proved require kept_own_switch
+}
+
+fn keep_rules_on_games(before: State, after: State, edit tx: saved_state.Tx) {
+  is_host = tx.role >= Role.host.rank()
+
+  fair_starts = after.games.all_changes(
+    before.games,
+    (_, old_game, new_game) => starts_fairly(old_game, new_game, tx.user_id, is_host, before),
+  )
+  kept_fair_starts = tx.keeps_rule("only a host pairs people, but for a rematch", fair_starts)
+  proved require kept_fair_starts
+
+  games_stay = after.games.all_changes(
+    before.games,
+    (_, old_game, new_game) => keeps_record(old_game, new_game),
+  )
+  kept_games_stay = tx.keeps_rule("a game keeps its players, and its result", games_stay)
+  proved require kept_games_stay
+
+  fair_moves = after.games.all_changes(
+    before.games,
+    (_, old_game, new_game) => moves_fairly(old_game, new_game, tx.user_id),
+  )
+  kept_fair_moves = tx.keeps_rule("each move is legal, and made in turn", fair_moves)
+  proved require kept_fair_moves
+
+  fair_times = after.games.all_changes(
+    before.games,
+    (_, old_game, new_game) => keeps_time(old_game, new_game, tx.now),
+  )
+  kept_fair_times = tx.keeps_rule("the seven days are counted from the last move", fair_times)
+  proved require kept_fair_times
+
+  fair_ends = after.games.all_changes(
+    before.games,
+    (_, old_game, new_game) => ends_fairly(old_game, new_game, tx.user_id, is_host, tx.now),
+  )
+  kept_fair_ends = tx.keeps_rule("nobody escapes a game, or resigns for another", fair_ends)
+  proved require kept_fair_ends
+}
+
+fn keep_limit_on_rematches(before: State, after: State, edit tx: saved_state.Tx) {
+  are_counted = counts_each_rematch(before, after, tx.user_id)
+  kept_are_counted = tx.keeps_rule("each rematch counts toward a limit of two", are_counted)
+  proved require kept_are_counted
+
+  counts_stay = keeps_rematch_counts(before, after, tx.user_id)
+  kept_counts_stay = tx.keeps_rule("only the opponent's move lifts that limit", counts_stay)
+  proved require kept_counts_stay
+}
+
+fn keep_rule_on_notes(before: State, after: State, edit tx: saved_state.Tx) {
+  own_notes = after.notes.all_changes(before.notes, ((game_id, _), old_note, new_note) => {
+    note = new_note?.read(private_rows.read_as(game_id)) else return false
+    old_note is none and after.games.get(game_id)?.side_of(tx.user_id) == note.author
+  })
+
+  kept_own_notes = tx.keeps_rule(
+    "only a game's players write notes, as themselves, and none is changed",
+    own_notes,
+  )
+  proved require kept_own_notes
 }
 
 // Nobody plays against themselves, and two people have only one game going at a time.
@@ -231,22 +252,4 @@ pub spec fn State.has_only_saved(self, before: State, id: Text, game: Game) -> B
   @games.row(id) == some(game)
     and @games.differs_only_at(before.games, id)
     and identical(self, State { ..before, games: @games })
-}
-
-// Whether a new game has the players of one that this user has finished, on the other banks.
-fn State.is_rematch_by(self, new_game: Game?, user_id: Str) -> Bool {
-  game = new_game else return false
-  last = @games.get(game.rematch_of else return false) else return false
-  last.has_result()
-    and (last.west_id == user_id or last.east_id == user_id)
-    and game.west_id == last.east_id
-    and game.east_id == last.west_id
-}
-
-// Whether a game between these two has gained a move since `before`.
-fn State.has_move_between(self, before: State, one_id: Str, other_id: Str) -> Bool {
-  not @games.all_changes(
-    before.games,
-    (_, was, now) => not is_move_between(was, now, one_id, other_id),
-  )
 }
