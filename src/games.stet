@@ -7,6 +7,7 @@ import ../share/rulebook
 import ../share/status { Status }
 import ./access
 import ./account
+import ./rematch_limit
 import ./roles { Role }
 import ./saved_game { Game }
 import ./state { State }
@@ -103,21 +104,19 @@ export mutation make_move(edit db: State, edit tx: Tx, id: Text, turn: Int, move
       and turn == saved.moves.size
       and tx.user_id == (if turn % 2 == 0 { saved.west_id } else { saved.east_id })
       and rulebook.allows(saved.moves, move))
+
+  // The opponent's count of rematches goes too, so that they can start two more.
   claim if succeeds and found is some(saved) {
     db.games.row(id) is some(next)
       and next.moves == saved.moves + [move]
-      and db.has_only_saved(
-        State { ..old db, unanswered_rematches: db.unanswered_rematches },
+      and db.has_only_saved_with_count(
+        old db,
         id,
         Game { ..saved, moves: next.moves, moved_at: tx.now, farms_break_ties: true },
+        starter_id: Text(saved.opponent_of(tx.user_id)),
+        opponent_id: tx.user_id,
+        count: none,
       )
-  }
-
-  // The opponent can then start two more rematches, and nobody else's count changes.
-  claim if succeeds and found is some(saved) {
-    spec key = (Text(saved.opponent_of(tx.user_id)), tx.user_id)
-    not db.unanswered_rematches.has(key)
-      and db.unanswered_rematches.differs_only_at((old db).unanswered_rematches, key)
   }
 
   var game = access.own_game(db, tx.user_id, id)
@@ -125,7 +124,7 @@ export mutation make_move(edit db: State, edit tx: Tx, id: Text, turn: Int, move
   game.moves.push(move)
   game.moved_at = tx.now
   game.farms_break_ties = true
-  db.unanswered_rematches.remove((game.opponent_of(tx.user_id), tx.user_id))
+  rematch_limit.lift(edit db, game, tx.user_id)
   db.games.put(id, game)
 }
 

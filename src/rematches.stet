@@ -3,6 +3,7 @@ import calls
 import server/backend { Tx, User }
 import ./access
 import ./pairing
+import ./rematch_limit
 import ./saved_game { Game }
 import ./state { State }
 
@@ -13,8 +14,9 @@ export query of(_user: User, db: State, id: Text) -> Text? { access.rematch_id(d
 export mutation start(edit db: State, edit tx: Tx, id: Text) -> Text {
   spec found = (old db).games.row(id)
   spec has_rematch = any other: Text { (old db).games.row(other)?.rematch_of == some(id) }
-  spec key = ((old tx).user_id, Text(found?.opponent_of((old tx).user_id) else ""))
-  spec unanswered = (old db).unanswered_rematches.row(key) else 0
+  spec starter_id = (old tx).user_id
+  spec opponent_id = Text(found?.opponent_of(starter_id) else "")
+  spec unanswered = (old db).unanswered_rematches.row((starter_id, opponent_id)) else 0
 
   // Either player can start one, whether the game was won, drawn, resigned or lost on time, unless
   // they've started two since their opponent last moved.
@@ -34,16 +36,14 @@ export mutation start(edit db: State, edit tx: Tx, id: Text) -> Text {
 
   claim if succeeds and not has_rematch and found is some(game) {
     not (old db).games.has(result)
-      and db.has_only_saved(
-        State { ..old db, unanswered_rematches: db.unanswered_rematches },
+      and db.has_only_saved_with_count(
+        old db,
         result,
         Game { west_id: game.east_id, east_id: game.west_id, rematch_of: id, moved_at: tx.now },
+        starter_id: starter_id,
+        opponent_id: opponent_id,
+        count: unanswered + 1,
       )
-  }
-
-  claim if succeeds and not has_rematch {
-    db.unanswered_rematches.row(key) == some(unanswered + 1)
-      and db.unanswered_rematches.differs_only_at((old db).unanswered_rematches, key)
   }
 
   last = access.own_game(db, tx.user_id, id)
@@ -52,19 +52,7 @@ export mutation start(edit db: State, edit tx: Tx, id: Text) -> Text {
     fail calls.invalid("Only a game that was finished can have a rematch.")
   }
 
-  count_rematch(edit db, tx.user_id, last.opponent_of(tx.user_id))
+  rematch_limit.count(edit db, last, tx.user_id)
   swapped = Game { west_id: last.east_id, east_id: last.west_id, rematch_of: id, moved_at: tx.now }
   pairing.begin(edit db, edit tx, swapped)
-}
-
-// Keeps a player from piling up games, results and emails for someone who is away.
-fn count_rematch(edit db: State, player_id: Str, opponent_id: Str) {
-  unanswered = db.unanswered_rematches.get((player_id, opponent_id)) else 0
-  if unanswered >= 2 {
-    fail calls.invalid(
-      "You've started two rematches since this opponent last moved against you, so you can't start another until they move."
-    )
-  }
-
-  db.unanswered_rematches.put((player_id, opponent_id), unanswered + 1)
 }

@@ -86,7 +86,7 @@ pub type State {
   pub emails_off: store.Table<Text, Moment> = store.Table(),
 
   // How many rematches a player has started since an opponent last moved against them, by the
-  // player's id and then the opponent's.
+  // starter's id and then the opponent's. rematch_limit.stet keeps it.
   pub unanswered_rematches: store.Table<(Text, Text), Size> = store.Table(),
 }
 
@@ -252,4 +252,22 @@ pub spec fn State.has_only_saved(self, before: State, id: Text, game: Game) -> B
   @games.row(id) == some(game)
     and @games.differs_only_at(before.games, id)
     and identical(self, State { ..before, games: @games })
+}
+
+// The same for a move or a rematch, which also sets or removes one count of rematches.
+pub spec fn State.has_only_saved_with_count(
+  self,
+  before: State,
+  id: Text,
+  game: Game,
+  starter_id: Text,
+  opponent_id: Text,
+  count: Int?,
+) -> Bool {
+  spec key = (starter_id, opponent_id)
+  @games.row(id) == some(game)
+    and @games.differs_only_at(before.games, id)
+    and @unanswered_rematches.row(key) == count
+    and @unanswered_rematches.differs_only_at(before.unanswered_rematches, key)
+    and identical(self, State { ..before, games: @games, unanswered_rematches: @unanswered_rematches })
 }
