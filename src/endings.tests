@@ -82,6 +82,30 @@ test "a host can call off a stalled game, but not their own, a lively one or a f
   })
 }
 
+test "of several reasons why a finished game can't be ended again, each call gives its own first" {
+  play(() => {
+    ((ann, bo, id), cy, host) = (new_game(), joined("Cy"), signed_in("admin"))
+    make_moves(ann, bo, id, "A1")
+    ann.send(Server.endings.resign(id))
+    for (person, call, status, reason) in [
+      (copy cy, Server.endings.resign(id), 403, "You aren't playing"),
+      (copy bo, Server.endings.resign(id), 400, "already over"),
+      (copy cy, calling_off(id, 0), 403, "Only a host"),
+      (copy ann, calling_off(id, 0), 403, "finish it or resign"),
+      (copy host, calling_off(id, 0), 400, "Someone has just moved"),
+      (copy host, calling_off(id, 1), 400, "already over"),
+      (copy cy, claiming(id, 0), 400, "Someone has just moved"),
+      (copy cy, claiming(id, 1), 403, "You aren't playing"),
+      (copy bo, claiming(id, 1), 403, "already over"),
+    ] {
+      reply = person.post_call(call)
+      expect (reason, reply.status(), reply.contains(reason)) == (reason, status, true)
+    }
+
+    expect [ann, bo, cy, host].all(person => not person.send(Server.games.may_call_off(id)))
+  })
+}
+
 test "if both players resign at once, just one of them loses" {
   play_without_page(() => {
     (ann, bo, id) = new_game()
