@@ -27,6 +27,11 @@ pub fn mover(turn: Int) -> Side {
   if turn % 2 == 0 { :west } else { :east }
 }
 
+// Whether this side has made one of the first `turn` moves.
+pub fn has_moved(side: Side, turn: Int) -> Bool {
+  turn > (if side is :west { 0 } else { 1 })
+}
+
 // Everything about a game at one moment. `turn` is how many moves have been made.
 pub type Position {
   pub readonly river: River,

@@ -1,6 +1,6 @@
 // Who may see and do what. Queries and mutations get their rows from these functions, and don't
 // test the user themselves.
-import calls
+import calls { Seen }
 import server/backend { Staff, User }
 import server/members { Member, Members }
 import server/private_rows
@@ -22,32 +22,78 @@ pub fn own_game(db: State, user_id: Str, id: Str) -> Game {
   claim if succeeds { user_id == result.west_id or user_id == result.east_id }
 
   found = game(db, id)
-  if found.side_of(user_id) is none { fail calls.forbidden("You aren't playing in this game.") }
+  _ = side_in(found, user_id)
   found
 }
 
-pub fn own_side(db: State, user_id: Str, id: Str) -> Side {
-  own_game(db, user_id, id).side_of(user_id) else panic("own_game has just found them")
+pub fn own_side(db: State, user_id: Str, id: Str) -> Side { side_in(game(db, id), user_id) }
+
+fn side_in(found: Game, user_id: Str) -> Side {
+  found.side_of(user_id) else fail calls.forbidden("You aren't playing in this game.")
 }
 
-// Returns why this user may not call off the game, or none if they may.
-pub fn call_off_refusal(found: Game, user_id: Str, role: Int, now: Moment) -> Str? {
-  match found.side_of(user_id) {
-    some(:west) if not found.has_moved(:east) and found.is_late(now) => none
-    some(side) if found.has_moved(side) => "You've moved in this game, so finish it or resign."
-    none if role < Role.host.rank() => "Only a host can call off other people's games."
-    else => none
+const already_over = "This game is already over."
+const moved_on = "Someone has just moved, so take another look."
+
+// This and the next two checks are all that decide who may end a game early. This one returns
+// the side that resigns.
+pub fn check_may_resign(found: Game, user_id: Str) -> Side {
+  side = side_in(found, user_id)
+  if found.is_over() { fail calls.invalid(already_over) }
+
+  // Otherwise they could resign one rematch after another, before their opponent could decline any.
+  if not found.has_moved(side) {
+    fail calls.invalid("You haven't moved in this game yet, so decline it instead.")
   }
+
+  side
 }
 
-// Returns why this user may not claim the win, or none if they may.
-pub fn claim_refusal(found: Game, user_id: Str, now: Moment) -> Str? {
-  side = found.side_of(user_id) else return "You aren't playing in this game."
-  if found.is_over() { return "This game is already over." }
-  if side == mover(found.moves.size) { return "It's your move, so there's no win to claim." }
-  if not found.has_moved(side.other()) { return "Your opponent hasn't taken up this game." }
-  if not found.is_late(now) { return "Your opponent hasn't run out of time." }
-  none
+// `turn` is tested after who is asking, since another look wouldn't help someone who has no right
+// to call the game off.
+pub fn check_may_call_off(found: Game, user_id: Str, role: Int, now: Moment, turn: Seen<Int>) {
+  if found.side_of(user_id) is some(side) {
+    is_never_taken_up = not found.has_moved(:east) and found.is_late(now)
+    if found.has_moved(side) and not is_never_taken_up {
+      fail calls.forbidden("You've moved in this game, so finish it or resign.")
+    }
+  } else if role < Role.host.rank() {
+    fail calls.forbidden("Only a host can call off other people's games.")
+  }
+
+  turn.check_unchanged(found.moves.size, message: moved_on)
+  if found.is_over() { fail calls.invalid(already_over) }
+}
+
+// Here `turn` is tested first. A late move passes the turn to whoever is claiming, and they should
+// hear of that move, and not just that there's no win to claim.
+pub fn check_may_claim_win(found: Game, user_id: Str, now: Moment, turn: Seen<Int>) {
+  turn.check_unchanged(found.moves.size, message: moved_on)
+  side = side_in(found, user_id)
+  if found.is_over() { fail calls.forbidden(already_over) }
+  if side == mover(found.moves.size) {
+    fail calls.forbidden("It's your move, so there's no win to claim.")
+  }
+
+  if not found.has_moved(side.other()) {
+    fail calls.forbidden("Your opponent hasn't taken up this game.")
+  }
+
+  if not found.is_late(now) { fail calls.forbidden("Your opponent hasn't run out of time.") }
+}
+
+// These two say whether those checks would pass, for someone who has seen every move.
+pub fn may_call_off(found: Game, user: User, now: Moment) -> Bool {
+  check_may_call_off(found, user.id, user.role, now, Seen.of(found.moves.size)) catch _ {
+    return false
+  }
+
+  true
+}
+
+pub fn may_claim_win(found: Game, user: User, now: Moment) -> Bool {
+  check_may_claim_win(found, user.id, now, Seen.of(found.moves.size)) catch _ { return false }
+  true
 }
 
 pub fn own_games(db: State, user: User) -> List<(Text, Game)> {

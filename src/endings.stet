@@ -1,4 +1,4 @@
-// The ways to end a game before its twelfth round.
+// The ways to end a game before its twelfth round. access.stet says who may use each.
 import calls { Seen }
 import server/backend { Tx }
 import ../share/grid { Side }
@@ -7,8 +7,6 @@ import ./access
 import ./roles { Role }
 import ./saved_game { Ending, Game }
 import ./state { State }
-
-const moved_on = "Someone has just moved, so take another look."
 
 export mutation resign(edit db: State, edit tx: Tx, id: Text) {
   spec found = (old db).games.row(id)
@@ -20,14 +18,8 @@ export mutation resign(edit db: State, edit tx: Tx, id: Text) {
     db.has_only_saved(old db, id, Game { ..saved, ending: :resigned(own_side), moved_at: tx.now })
   }
 
-  side = access.own_side(db, tx.user_id, id)
   game = access.game(db, id)
-
-  // Otherwise they could resign one rematch after another, before their opponent could decline any.
-  if not game.is_over() and not game.has_moved(side) {
-    fail calls.invalid("You haven't moved in this game yet, so decline it instead.")
-  }
-
+  side = access.check_may_resign(game, tx.user_id)
   end(edit db, id, game, :resigned(side), tx.now)
 }
 
@@ -44,11 +36,7 @@ export mutation call_off(edit db: State, edit tx: Tx, id: Text, turn: Seen<Int>)
   }
 
   game = access.game(db, id)
-  if access.call_off_refusal(game, tx.user_id, tx.role, tx.now) is some(reason) {
-    fail calls.forbidden(reason)
-  }
-
-  turn.check_unchanged(game.moves.size, message: moved_on)
+  access.check_may_call_off(game, tx.user_id, tx.role, tx.now, turn)
   end(edit db, id, game, :called_off, tx.now)
 }
 
@@ -66,12 +54,10 @@ export mutation claim_win(edit db: State, edit tx: Tx, id: Text, turn: Seen<Int>
   }
 
   game = access.game(db, id)
-  turn.check_unchanged(game.moves.size, message: moved_on)
-  if access.claim_refusal(game, tx.user_id, tx.now) is some(reason) { fail calls.forbidden(reason) }
+  access.check_may_claim_win(game, tx.user_id, tx.now, turn)
   end(edit db, id, game, :timed_out(mover(game.moves.size)), tx.now)
 }
 
 fn end(edit db: State, id: Str, game: Game, ending: Ending, now: Moment) {
-  if game.is_over() { fail calls.invalid("This game is already over.") }
   db.games.put(id, Game { ..game, ending, moved_at: now })
 }

@@ -47,8 +47,7 @@ export query may_call_off(user: User, now: Now, db: State, id: Text) -> Bool {
       and result == saved.may_be_called_off_by(user.id, user.role >= Role.host.rank(), now)
   }
 
-  game = access.game(db, id)
-  not game.is_over() and access.call_off_refusal(game, user.id, user.role, now) is none
+  access.may_call_off(access.game(db, id), user, now)
 }
 
 // The seven days that `side` has for their move.
@@ -75,7 +74,7 @@ export query time_limit(user: User, now: Now, db: State, id: Text) -> TimeLimit?
     side: mover(game.moves.size),
     runs_out_at: try game.deadline(),
     has_run_out: game.is_late(now),
-    may_claim_win: access.claim_refusal(game, user.id, now) is none,
+    may_claim_win: access.may_claim_win(game, user, now),
   }
 }
 

@@ -66,9 +66,7 @@ pub fn Game.has_result(self) -> Bool {
   @is_over() and @ending != some(:called_off)
 }
 
-pub fn Game.has_moved(self, side: Side) -> Bool {
-  @moves.size > (if side is :west { 0 } else { 1 })
-}
+pub fn Game.has_moved(self, side: Side) -> Bool { position.has_moved(side, @moves.size) }
 
 // When the seven days of the player to move run out. They're first counted from the first move.
 pub fn Game.deadline(self) -> Moment? {

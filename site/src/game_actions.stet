@@ -3,14 +3,14 @@ import calls
 import icons { Icon }
 import router
 import widgets/dialog
+import ../../share/position
 import ../../src/endings
 import ../../src/games { ShownGame }
 import ../../src/rematches
 
 pub view GameActions(game: ShownGame, may_call_off: Bool, may_claim_win: Bool, rematch_id: Text?) {
   live is_playing = game.my_side is not none
-  live has_moved =
-    game.my_side is some(side) and game.moves.size > (if side is :west { 0 } else { 1 })
+  live has_moved = game.my_side is some(side) and position.has_moved(side, game.moves.size)
 
   <div class="row">
     if not @is_playing { <span class="badge">"You're watching"</span> }
