@@ -190,6 +190,27 @@ test "leaving the screen doesn't withdraw a move, and she's told there if the pa
   })
 }
 
+test "a move that was given up on still says so when she picks it again or comes back, and no other does" {
+  play(() => {
+    (_, tab, _) = about_to_confirm()
+    tab.set_network(:offline)
+    tab.click("Make this move")
+    wait(90s)
+    tab.set_network(:ok)
+    tab.click("Choose again")
+    expect tab.is_visible("Your move") and tab.count(css(".farm")) == 2
+    tab.click("A5 in Westmark: empty")
+    expect tab.is_enabled("Make this move") and not card(tab).contains("may not have")
+    tab.click("B3 in Westmark: empty")
+    expect tab.is_enabled("Try again") and card(tab).contains("This move may not have arrived.")
+
+    tab.click("A5 in Westmark: empty")
+    tab.click("Rules")
+    tab.back()
+    expect card(tab).starts_with("Build a farm on B3?") and tab.is_enabled("Try again")
+  })
+}
+
 test "coming back to the game offers no other move while one is being sent" {
   play(() => {
     (ann, tab, id) = about_to_confirm()
