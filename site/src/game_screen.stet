@@ -34,8 +34,8 @@ view GameScreen(id: Text) at "/games/{id}" in Shell {
     seats={@seats}
     moves={@game.moves}
     status={@game.status}
-    sent={sending.moves.get((id, @game.moves.size))}
-    on.move={sending.send(id, value.turn, value.move)}
+    sent={sending.unanswered.get((id, @game.moves.size))}
+    on.move={sending.send(id, value)}
   >
     if @game.my_side is not none { <NotesPanel game_id={id} seats={@seats}/> }
   </GameTable>

@@ -8,9 +8,10 @@ import ../../share/position { Move, position_after, replay }
 import ../../share/seats { Seats }
 import ../../share/status { Status }
 import ../../src/account
+import ./choice { Choice }
 import ./computer { Level }
 import ./layout { Shell }
-import ./table { Choice, GameTable }
+import ./table { GameTable }
 
 data Practice {
   level: Level = :steady,

@@ -1,35 +1,34 @@
 // Sends a confirmed move to the server, and keeps track of how far it has got.
 import calls
 import router
-import ../../share/position { Move }
 import ../../src/games
+import ./choice { Choice }
 
-pub type Stage = on_its_way | given_up
-pub data Sent { move: Move, stage: Stage }
-
-// The moves that the server hasn't answered, by game id and turn. They're kept here since sending
+// The choices that the server hasn't answered, by game id and turn. They're kept here since sending
 // goes on if the player leaves the game's screen.
-pub var moves = Map<(Text, Int), Sent>()
+pub var unanswered = Map<(Text, Int), Choice>()
 
-pub action send(id: Text, turn: Int, move: Move) {
+pub action send(id: Text, choice: Choice) {
   overlap if running
 
-  @moves[(id, turn)] = Sent { move, stage: :on_its_way }
+  @unanswered[(id, choice.turn)] = Choice { ..choice, stage: :on_its_way }
 
-  // With no time limit, a page that can't tell whether a try arrived waits until the outage ends.
-  // If Try again was pressed during that, it's canceled with the earlier try, and needs a retry.
+  // Without this time limit, the player would be kept waiting for as long as an outage lasts.
   await calls.with_timeout(30s, () => {
-    await calls.with_retries(() => await Server.games.make_move(id, turn, move))
+    // After the page gives up on a call, Stet cancels it as soon as the server can be reached. Try
+    // again counts as that same call, so if it's pressed during the outage, it's canceled too. The
+    // retry then sends the move as a new call.
+    await calls.with_retries(() => await Server.games.make_move(id, choice.turn, choice.move))
   }) catch error {
     if error.kind is not :unreachable | :uncertain {
-      _ = @moves.swap_remove((id, turn))
+      _ = @unanswered.swap_remove((id, choice.turn))
       fail error
     }
 
-    @moves[(id, turn)] = Sent { move, stage: :given_up }
+    @unanswered[(id, choice.turn)] = Choice { ..choice, stage: :given_up }
     if router.segments() == ["games", id] { return }
     fail calls.unreachable("Your move may not have arrived. Open the game to try again.")
   }
 
-  _ = @moves.swap_remove((id, turn))
+  _ = @unanswered.swap_remove((id, choice.turn))
 }

@@ -3,14 +3,11 @@ import ../../share/position { Move, mover }
 import ../../share/seats { Seats }
 import ../../share/status { Status }
 import ./board { BoardButtons }
+import ./choice { Choice }
 import ./history { Chronicle, HarvestChart, positions_of }
 import ./map { MapPicture }
 import ./scoreboard { Scoreboard }
-import ./sending { Sent }
 import ./turn_panel { LookingBack, Proposal, TurnSummary }
-
-// A move, and the turn that it was chosen for.
-pub data Choice { turn: Int, move: Move }
 
 // `sent` is this turn's move, if the server hasn't answered it. `children` go above the list of
 // moves.
@@ -18,11 +15,12 @@ pub view GameTable(
   seats: Seats,
   moves: List<Move>,
   status: Status,
-  sent: Sent? = none,
+  sent: Choice? = none,
   on.move: Choice,
   children: view(),
 ) {
-  var choice: Choice? = sent.map(it => Choice { turn: moves.size, move: it.move })
+  // Someone who comes back to the game finds the move that they sent still picked.
+  var picked: Choice? = sent
 
   // While someone is looking back, this is how many of the moves the map shows.
   var viewed: Int? = none
@@ -33,22 +31,24 @@ pub view GameTable(
   live can_move = seats.is_my_move(status) and @viewed is none
 
   // A choice lapses when the game moves on, as it may from another device.
-  live chosen = if @can_move and @choice?.turn == moves.size { @choice?.move } else { none }
-  live preview = if @chosen is some(move) and @shown.foul(move) is none {
+  live choice = if @can_move and @picked?.turn == moves.size {
+    @picked?.with_stage_from(sent)
+  } else {
+    none
+  }
+
+  live is_held = @choice?.is_held() == true
+  live preview = if @choice?.move is some(move) and @shown.foul(move) is none {
     some(@shown.after(move))
   } else {
     none
   }
 
-  // A move can't be taken back once it's on its way, so nothing may seem to do that.
-  live stage = if sent is some(it) and @chosen == it.move { some(it.stage) } else { none }
-  live is_held = @stage is some(:on_its_way)
-
   fn choose(move: Move) {
-    @choice = if @chosen == move { none } else { some(Choice { turn: moves.size, move }) }
+    @picked = if @choice?.move == move { none } else { some(Choice { turn: moves.size, move }) }
   }
 
-  <div class="game" on.keydown.escape={if not @is_held { (@choice, @viewed) = (none, none) }}>
+  <div class="game" on.keydown.escape={if not @is_held { (@picked, @viewed) = (none, none) }}>
     <Scoreboard
       seats={seats}
       position={@shown}
@@ -65,14 +65,14 @@ pub view GameTable(
         seats={seats}
         position={@shown}
         can_move={@can_move and not @is_held}
-        chosen={@chosen}
+        chosen={@choice?.move}
         on.choose={choose(value)}
       />
     </div>
     <div
       class="turn card"
       class.mine={@can_move}
-      class.asking={@chosen is not none}
+      class.asking={@choice is not none}
       aria-live="polite"
       tabindex="-1"
     >
@@ -84,15 +84,14 @@ pub view GameTable(
           move_count={moves.size}
           on.view={@viewed = value}
         />
-      } else if @chosen is some(move) {
+      } else if @choice is some(choice) {
         <Proposal
-          key={move}
+          key={choice.move}
           seats={seats}
           now={@shown}
-          move={move}
-          stage={@stage}
-          on.confirm={on.move(Choice { turn: moves.size, move })}
-          on.cancel={@choice = none}
+          choice={choice}
+          on.confirm={on.move(choice)}
+          on.cancel={@picked = none}
         />
       } else {
         <TurnSummary

@@ -2,10 +2,10 @@
 import icons { Icon }
 import ../../share/grid { Side }
 import ../../share/narration
-import ../../share/position { Move, Position, round_count }
+import ../../share/position { Position, round_count }
 import ../../share/seats { Seats }
 import ../../share/status { Status }
-import ./sending { Stage }
+import ./choice { Choice }
 
 pub view TurnSummary(seats: Seats, status: Status, now: Position, previous: Position?, on.replay) {
   <header>
@@ -78,30 +78,34 @@ pub view LookingBack(
   </footer>
 }
 
-// Nothing is sent until the player has seen what their move does. `stage` is none until then.
-pub view Proposal(seats: Seats, now: Position, move: Move, stage: Stage?, on.confirm, on.cancel) {
+// Nothing is sent until the player has seen what their move does.
+pub view Proposal(seats: Seats, now: Position, choice: Choice, on.confirm, on.cancel) {
   <header>
     <h2>
-      {narration.command(move)} if stage != some(:on_its_way) { "?" }
+      {narration.command(choice.move)} if not choice.is_held() { "?" }
     </h2>
   </header>
-  if now.foul(move) is some(foul) {
+  if now.foul(choice.move) is some(foul) {
     <p class="danger">{foul.reason}</p>
     <footer><button on.click={on.cancel()}>"Choose again"</button></footer>
   } else {
-    <Forecast seats={seats} before={now} after={now.after(move)}/>
-    if stage is some(:on_its_way) {
-      <footer><span class="status primary">"This move is being sent."</span></footer>
-    } else {
-      if stage is some(:given_up) { <p class="danger">"This move may not have arrived."</p> }
-      <footer>
-        <button class="primary" autofocus on.click={on.confirm()}>
-          if stage is some(:given_up) { "Try again" } else { "Make this move" }
-        </button>
-        <button on.click={on.cancel()}>"Choose again"</button>
-      </footer>
+    <Forecast seats={seats} before={now} after={now.after(choice.move)}/>
+    match choice.stage {
+      :picked => <Answers label="Make this move" on.confirm={on.confirm()} on.cancel={on.cancel()}/>
+      :on_its_way => <footer><span class="status primary">"This move is being sent."</span></footer>
+      :given_up => {
+        <p class="danger">"This move may not have arrived."</p>
+        <Answers label="Try again" on.confirm={on.confirm()} on.cancel={on.cancel()}/>
+      }
     }
   }
+}
+
+view Answers(label: Str, on.confirm, on.cancel) {
+  <footer>
+    <button class="primary" autofocus on.click={on.confirm()}>{label}</button>
+    <button on.click={on.cancel()}>"Choose again"</button>
+  </footer>
 }
 
 view Forecast(seats: Seats, before: Position, after: Position) {
