@@ -79,7 +79,9 @@ pub fn check_may_claim_win(found: Game, user_id: Str, now: Moment, turn: Seen<In
     fail calls.forbidden("Your opponent hasn't taken up this game.")
   }
 
-  if not found.is_late(now) { fail calls.forbidden("Your opponent hasn't run out of time.") }
+  if not found.is_late(now) {
+    fail calls.forbidden("Your opponent hasn't run out of time.")
+  }
 }
 
 // These two say whether those checks would pass, for someone who has seen every move.

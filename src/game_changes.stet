@@ -6,7 +6,13 @@ import ./state { State }
 
 // Only a host starts a game, unless it's a player's rematch of one that they've finished, with the
 // banks swapped.
-pub fn starts_fairly(old_game: Game?, new_game: Game?, user_id: Str, is_host: Bool, before: State) -> Bool {
+pub fn starts_fairly(
+  old_game: Game?,
+  new_game: Game?,
+  user_id: Str,
+  is_host: Bool,
+  before: State,
+) -> Bool {
   if old_game is not none or is_host { return true }
   game = new_game else return false
   last = before.games.get(game.rematch_of else return false) else return false
@@ -45,15 +51,20 @@ pub fn moves_fairly(old_game: Game?, new_game: Game?, user_id: Str) -> Bool {
 pub fn keeps_time(old_game: Game?, new_game: Game?, now: Moment) -> Bool {
   (some(before), some(after)) = (old_game, new_game) else return true
   after.is_over()
-    or after.moved_at
-      == (if after.moves.size == before.moves.size { before.moved_at } else { now })
+    or after.moved_at == (if after.moves.size == before.moves.size { before.moved_at } else { now })
 }
 
 // A player can call off a game until they've moved in it, and can only resign after that, for
 // themselves. Once their opponent is late they can win on time, or call it off if the opponent
 // never moved. Being a host changes none of that. Nobody else can end a game, but a host can call
 // it off.
-pub fn ends_fairly(old_game: Game?, new_game: Game?, user_id: Str, is_host: Bool, now: Moment) -> Bool {
+pub fn ends_fairly(
+  old_game: Game?,
+  new_game: Game?,
+  user_id: Str,
+  is_host: Bool,
+  now: Moment,
+) -> Bool {
   after = new_game else return true
   before = old_game else return after.ending is none
   if after.ending == before.ending { return true }

@@ -269,5 +269,9 @@ pub spec fn State.has_only_saved_with_count(
     and @games.differs_only_at(before.games, id)
     and @unanswered_rematches.row(key) == count
     and @unanswered_rematches.differs_only_at(before.unanswered_rematches, key)
-    and identical(self, State { ..before, games: @games, unanswered_rematches: @unanswered_rematches })
+    and identical(self, State {
+      ..before,
+      games: @games,
+      unanswered_rematches: @unanswered_rematches,
+    })
 }
