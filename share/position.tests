@@ -45,11 +45,13 @@ pub const east_by_a_flood = "{eight_even_rounds} 1> C5 2> C4 5> 2< 1< 2<"
 // Westmark has 209 coins to 208, though Eastmere has 10 farms to 8.
 pub const west_by_a_coin = "{eight_even_rounds} 1> 5< 1< 5> B5 1< B4 2<"
 
-// Splits a game into its first 23 moves and its last.
-pub fn cut_last_move(script: Str) -> (Text, Text) {
-  (earlier, last) = script.cut_last(' ')
-  (earlier, last else panic("a game has several moves"))
+// Splits a game into its first `count` moves and the rest.
+pub fn cut_after(script: Str, count: Int) -> (Text, Text) {
+  words = script.words().list()
+  (words[..count].join(" "), words[count..].join(" "))
 }
+
+pub fn cut_last_move(script: Str) -> (Text, Text) { cut_after(script, turn_count - 1) }
 
 fn foul_after(script: Str, word: Str) -> Foul? { position_of(script).foul(move_of(word)) }
 

@@ -1,4 +1,3 @@
-import calls { Seen }
 import server/access_test { Customer }
 import server/request_search
 import server/scenarios { anonymous, move_clock }
@@ -9,7 +8,7 @@ import ./main { play }
 import ./pairing { paired }
 import ./people { id_of, invited }
 import ./email_switch
-import ./endings
+import ./endings { calling_off, claiming }
 import ./rematches
 import ./notes
 
@@ -41,14 +40,14 @@ fn set_up_players(name: Str) -> Customer {
   _ = admin.send(Server.people.set_role(rival_id, :host))
   admin.send(Server.people.invite("new-{name}", address_of("new-{name}"), :player))
   admin.send(Server.people.withdraw(id_of(admin, "new-{name}")))
-  user.send(Server.endings.call_off(paired(name, "rival-{name}"), Seen.of(0)))
+  user.send(calling_off(paired(name, "rival-{name}"), 0))
   resigned = paired("rival-{name}", name)
   make_moves(rival, user, resigned, "A1 D1")
   user.send(Server.endings.resign(resigned))
   id = user.send(Server.rematches.start(resigned))
   make_moves(user, rival, id, "A1 3<")
   move_clock(168h)
-  rival.send(Server.endings.claim_win(id, Seen.of(2)))
+  rival.send(claiming(id, 2))
   make_moves(rival, user, user.send(Server.rematches.start(id)), "A1 3<")
   user.send(Server.notes.send(id, "A note from {name}"))
   user.send(Server.email_switch.set(false))
@@ -93,14 +92,14 @@ fn set_up_users(name: Str) -> Customer {
     (invited("clerk-{name}", :host), invited("left-{name}", :host))
   rival = joined("rival-{name}")
   leaver.send(Server.notes.send(paired("left-{name}", name), "A note from left-{name}"))
-  user.send(Server.endings.call_off(paired(name, "rival-{name}"), Seen.of(0)))
+  user.send(calling_off(paired(name, "rival-{name}"), 0))
   resigned = paired("rival-{name}", name)
   make_moves(rival, user, resigned, "A1 D1")
   user.send(Server.endings.resign(resigned))
   stalled = user.send(Server.rematches.start(resigned))
   make_moves(user, rival, stalled, "A1 D1 A2")
   move_clock(168h)
-  user.send(Server.endings.claim_win(stalled, Seen.of(3)))
+  user.send(claiming(stalled, 3))
   make_moves(rival, user, user.send(Server.rematches.start(stalled)), "A1 D1 A2")
 
   // A pairing only works once, so it comes after everyone who has to try it first.

@@ -3,7 +3,7 @@ import tasks
 import server/scenarios { kill, move_clock, send_sigterm, start, wait }
 import ../share/farms { Coins }
 import ../share/grid { Side }
-import ../share/position { position_after, whole_game }
+import ../share/position { cut_last_move, position_after, whole_game }
 import ../share/status { Status }
 import ./account { joined, signed_in }
 import ./games { make_moves, moving }
@@ -14,7 +14,9 @@ import ./people { id_of }
 
 with scenarios
 
-fn calling_off(id: Str, turn: Int) -> ExportCall<()> { Server.endings.call_off(id, Seen.of(turn)) }
+pub fn calling_off(id: Str, turn: Int) -> ExportCall<()> {
+  Server.endings.call_off(id, Seen.of(turn))
+}
 
 pub fn claiming(id: Str, turn: Int) -> ExportCall<()> {
   Server.endings.claim_win(id, Seen.of(turn))
@@ -45,7 +47,7 @@ test "a player who hasn't moved can't resign" {
 test "either player can resign as late as the last turn, and loses whoever is richer" {
   play(() => {
     (ann, bo, id) = new_game()
-    make_moves(ann, bo, id, whole_game.words().list()[..23].join(" "))
+    make_moves(ann, bo, id, cut_last_move(whole_game).0)
     (player, side) = each((copy ann, Side.west), (bo, Side.east))
     player.send(Server.endings.resign(id))
     expect ann.send(Server.games.one(id)).status.winner() == side.other()

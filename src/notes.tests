@@ -1,4 +1,3 @@
-import calls { Seen }
 import test_tabs { css }
 import server/scenarios { anonymous, becomes_true, start }
 import server/two_worlds
@@ -6,7 +5,7 @@ import ../share/position { whole_game }
 import ../share/status { Status }
 import ./account { joined, signed_in }
 import ./earlier_release { save_as_earlier_release }
-import ./endings
+import ./endings { calling_off }
 import ./games { make_moves }
 import ./main { play, play_unstarted }
 import ./pairing { new_game, paired }
@@ -44,7 +43,7 @@ test "both players can still send notes once their game is over, however it ende
         make_moves(ann, bo, id, "A1")
         ann.send(Server.endings.resign(id))
       }
-      else => ann.send(Server.endings.call_off(id, Seen.of(0)))
+      else => ann.send(calling_off(id, 0))
     }
 
     longest = "é".repeat(300)

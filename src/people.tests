@@ -6,11 +6,17 @@ import ./people
 import ./reset
 import ./roles { Role }
 
+// Returns the code in the link that they're mailed.
+pub fn send_invitation(staff: TestClient, name: Str, role: Role) -> Text {
+  since = checkpoint()
+  staff.send(Server.people.invite(name, address_of(name), role))
+  mailed_code(name, since)
+}
+
 // Returns someone whom the admin has invited, and their account's id.
 pub fn invited(name: Str, role: Role = :player) -> (TestClient, Text) {
-  (admin, since) = (signed_in("admin"), checkpoint())
-  admin.send(Server.people.invite(name, address_of(name), role))
-  anonymous().send(Server.reset.set_password(mailed_code(name, since), "a-password"))
+  admin = signed_in("admin")
+  anonymous().send(Server.reset.set_password(send_invitation(admin, name, role), "a-password"))
   (signed_in(name), id_of(admin, name))
 }
 

@@ -1,15 +1,16 @@
-import calls { Seen }
 import tasks
 import test_tabs
 import server/scenarios { TestClient, kill, move_clock, start }
 import ../share/grid { Side }
-import ../share/position { drawn_game, east_on_farms, moves_of, position_after, whole_game }
+import ../share/position {
+  cut_after, drawn_game, east_on_farms, moves_of, position_after, whole_game,
+}
 import ./account { joined, signed_in }
 import ./earlier_release { save_as_earlier_release }
 import ./main { play, play_unstarted, play_without_page }
 import ./pairing { new_game, paired }
 import ./people { id_of }
-import ./endings
+import ./endings { calling_off, claiming }
 import ./games { make_moves, moving }
 import ./lobby
 import ./standings
@@ -51,7 +52,7 @@ test "there's no rematch of a game in play, of one that was called off, or of so
 
     // Once Bo has declined, Ann can't keep sending him games.
     declined = ann.send(Server.rematches.start(id))
-    bo.send(Server.endings.call_off(declined, Seen.of(0)))
+    bo.send(calling_off(declined, 0))
     expect ann.send(Server.rematches.start(id)) == declined
     expect ann.send(Server.rematches.start(declined)) fails e and e.message.contains("was finished")
   })
@@ -98,7 +99,7 @@ fn after_two_rematches() -> (TestClient, TestClient, List<Text>) {
   resigned = bo.send(Server.rematches.start(won[0]))
   bo.send(moving(resigned, 0, "A1"))
   bo.send(Server.endings.resign(resigned))
-  bo.send(Server.endings.call_off(bo.send(Server.rematches.start(resigned)), Seen.of(0)))
+  bo.send(calling_off(bo.send(Server.rematches.start(resigned)), 0))
   (ann, bo, won)
 }
 
@@ -138,7 +139,7 @@ test "a host can still pair them, which doesn't lift the limit, and the page say
     with test_tabs {
   play(() => {
     (_, bo, won) = after_two_rematches()
-    bo.send(Server.endings.call_off(paired("Ann", "Bo"), Seen.of(0)))
+    bo.send(calling_off(paired("Ann", "Bo"), 0))
     tab = bo.open_tab("/games/{won[1]}")
     tab.click("Rematch")
     expect tab.screen().contains(two_already) and game_ids(bo).size == 6
@@ -167,7 +168,7 @@ test "rematches that were started before there was a limit don't count toward it
     resigned = bo.send(Server.rematches.start("2"))
     bo.send(moving(resigned, 0, "A1"))
     bo.send(Server.endings.resign(resigned))
-    bo.send(Server.endings.call_off(bo.send(Server.rematches.start(resigned)), Seen.of(0)))
+    bo.send(calling_off(bo.send(Server.rematches.start(resigned)), 0))
     expect bo.send(Server.rematches.start("3")) fails e and e.message == two_already
     expect game_ids(bo).size == 7
   })
@@ -185,8 +186,8 @@ fn attempt(player: TestClient, act: Act, id: Str) {
       player.post_call(Server.games.make_move(id, moves.size, move))
     }
     :resign => player.post_call(Server.endings.resign(id))
-    :decline => player.post_call(Server.endings.call_off(id, Seen.of(moves.size)))
-    :claim_win => player.post_call(Server.endings.claim_win(id, Seen.of(moves.size)))
+    :decline => player.post_call(calling_off(id, moves.size))
+    :claim_win => player.post_call(claiming(id, moves.size))
     :rematch => player.post_call(Server.rematches.start(id))
   }
 }
@@ -205,7 +206,7 @@ test "whatever a player keeps doing, they add two games at most while their oppo
   set_time_limit(2m)
   play_without_page(() => {
     (ann, bo, first) = new_game()
-    make_moves(ann, bo, first, whole_game.words().list()[..opening].join(" "))
+    make_moves(ann, bo, first, cut_after(whole_game, opening).0)
     player = if side is :west { ann } else { bo }
     for _ in 0..4 {
       move_clock(168h)
@@ -268,7 +269,7 @@ test "a rematch is refused just when its player has started two since that oppon
       }
 
       if meeting.moves == 0 {
-        people[banks[0]].send(Server.endings.call_off(id, Seen.of(0)))
+        people[banks[0]].send(calling_off(id, 0))
       } else {
         people[banks[0]].send(Server.endings.resign(id))
         finished.push((rival, id))

@@ -1,4 +1,3 @@
-import calls { Seen }
 import test_tabs { BrowserTab, css }
 import server/backend { fake_user }
 import server/scenarios { kill, start }
@@ -6,7 +5,7 @@ import ../share/position {
   drawn_game, east_by_a_flood, east_on_farms, moves_of, west_by_a_coin, west_on_farms, whole_game,
 }
 import ./account { joined }
-import ./endings
+import ./endings { calling_off }
 import ./games { make_moves }
 import ./main { play }
 import ./pairing { new_game, paired }
@@ -29,7 +28,7 @@ test "the standings count wins, draws and resignations, and no other game"
     resigned = paired("Di", "Ann")
     make_moves(di, ann, resigned, "A1 5<")
     di.send(Server.endings.resign(resigned))
-    ann.send(Server.endings.call_off(paired("Ann", "Ed"), Seen.of(0)))
+    ann.send(calling_off(paired("Ann", "Ed"), 0))
     make_moves(cy, di, paired("Cy", "Di"), "A1 D1")
 
     tab.reload()

@@ -1,9 +1,8 @@
 // The email that says how a game ended.
-import calls { Seen }
 import server/scenarios { checkpoint, wait }
 import ../../share/position { drawn_game, whole_game }
 import ../account { signed_in }
-import ../endings
+import ../endings { calling_off }
 import ../game_mail { inbox, news, titles }
 import ../games { make_moves }
 import ../main { play }
@@ -61,7 +60,7 @@ test "a game that's called off is mailed to each player who didn't do it" {
   play(() => {
     ((ann, bo, id), since, ender) = (new_game(), checkpoint(), each("Ann", "Bo", "admin"))
     person = if ender == "Ann" { ann } else if ender == "Bo" { bo } else { signed_in("admin") }
-    person.send(Server.endings.call_off(id, Seen.of(0)))
+    person.send(calling_off(id, 0))
     wait(1h)
     expect inbox(since, ender).is_empty() and inbox(since, "admin").is_empty()
     for name in ["Ann", "Bo"].filter(it => it != ender) {

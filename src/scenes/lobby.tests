@@ -1,10 +1,9 @@
 // The lists on the first screen.
-import calls { Seen }
 import test_tabs { css }
 import server/scenarios { wait }
 import ../../share/position { whole_game }
 import ../account { joined }
-import ../endings
+import ../endings { calling_off }
 import ../games { make_moves, moving }
 import ../main { play }
 import ../notes
@@ -59,7 +58,7 @@ test "the six latest games of other people are offered to watch, unless they wer
     for number in 1..=8 {
       _ = joined("P{number}")
       id = paired("Bo", "P{number}")
-      if number == 5 { bo.send(Server.endings.call_off(id, Seen.of(0))) }
+      if number == 5 { bo.send(calling_off(id, 0)) }
       wait(1m)
     }
 

@@ -1,13 +1,12 @@
 // Compares the emails that arrive with a plain model, which goes through the ticket's rules an hour
 // at a time.
-import calls { Seen }
 import tasks
 import server/scenarios { checkpoint, send_sigterm, set_peer, start, wait }
 import ../../share/grid { Side }
 import ../../share/position { whole_game }
 import ../account { signed_in }
 import ../email_switch
-import ../endings
+import ../endings { calling_off }
 import ../game_mail { inbox, titles }
 import ../games { make_moves, moving }
 import ../main { play, play_without_page }
@@ -169,7 +168,7 @@ test "if both players and a host end a game at once, the others each get one Gam
     make_moves(ann, bo, id, "A1 D1")
     enders = [ann, bo, signed_in("admin")]
     resigning = Server.endings.resign(id)
-    calls = [copy resigning, resigning, Server.endings.call_off(id, Seen.of(2))]
+    calls = [copy resigning, resigning, calling_off(id, 2)]
     replies = simulate(only: [], () => tasks.map_index(3, i => enders[i].post_call(calls[i])))
     wait(5s)
     for i, name in names {

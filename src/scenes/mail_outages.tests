@@ -1,10 +1,9 @@
 // Emails about games, when the relay or the server has been down.
-import calls { Seen }
 import server/scenarios { checkpoint, kill, move_clock, now, send_sigterm, set_peer, start, wait }
 import ../../share/position { moves_of, whole_game }
 import ../account { joined }
 import ../earlier_release { save_as_earlier_release }
-import ../endings
+import ../endings { calling_off }
 import ../game_mail { inbox, news, titles }
 import ../games { make_moves }
 import ../main { play, play_unstarted }
@@ -101,7 +100,7 @@ test "once the relay is back, a new email doesn't wait for the retries of older 
     other = paired("Ann", "Cy")
     wait(5h)
     set_peer("smtp", :ok)
-    ann.send(Server.endings.call_off(other, Seen.of(0)))
+    ann.send(calling_off(other, 0))
     wait(2m)
     expect titles(since, "Cy") == ["Game over"]
   })

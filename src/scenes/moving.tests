@@ -10,7 +10,8 @@ import ../people { id_of }
 
 with scenarios, test_tabs
 
-fn choose_square(tab: BrowserTab, name: Str) { tab.click(css("button[aria-label^='{name} in']")) }
+// The button on a square such as "B3", whatever is there.
+pub fn square_button(name: Str) -> Text { css("button[aria-label^='{name} in']") }
 
 test "two players take turns, and each sees what the other did" {
   play(() => {
@@ -42,7 +43,7 @@ test "a move is previewed, and isn't made until it's confirmed" {
     expect tab.texts(css(".forecast li")) == ["Your harvest 6 → 8", "Bo's harvest 6 → 4"]
     expect tab.count(css(".coin.west")) == 8 and tab.count(css(".old-bed")) == 1
 
-    choose_square(tab, "B2")
+    tab.click(square_button("B2"))
     expect tab.texts(css(".forecast li")) == ["Your harvest 6 → 9", "Bo's harvest stays 6"]
     expect tab.count(css(".farm")) == 5
     tab.click("Choose again")
@@ -56,12 +57,12 @@ test "a second press or Escape drops a chosen move, and Escape ends looking back
     (ann, bo, id) = new_game()
     make_moves(ann, bo, id, "A1 D1")
     tab = ann.open_tab("/games/{id}")
-    choose_square(tab, "B3")
+    tab.click(square_button("B3"))
     expect tab.count(css(".farm")) == 3
-    choose_square(tab, "B3")
+    tab.click(square_button("B3"))
     expect tab.count(css(".farm")) == 2
 
-    choose_square(tab, "B3")
+    tab.click(square_button("B3"))
     expect tab.count(css(".farm")) == 3 and not tab.is_visible("Your move")
     tab.press("escape")
     expect tab.count(css(".farm")) == 2 and tab.is_visible("Your move")
@@ -83,7 +84,7 @@ test "only legal moves are lit, and choosing another says what's wrong with it" 
     tab.click("Shift row 3 east")
     expect tab.is_visible("You can't reverse the shift that your opponent just made.")
     expect not tab.is_visible("Make this move")
-    choose_square(tab, "D1")
+    tab.click(square_button("D1"))
     expect tab.is_visible("You can only build on your own side of the river.")
   })
 }
@@ -112,7 +113,7 @@ test "a move that arrives a round late isn't made" {
   play(() => {
     (ann, bo, id) = new_game()
     tab = ann.open_tab("/games/{id}")
-    choose_square(tab, "A5")
+    tab.click(square_button("A5"))
     tab.set_network(:late_request(3s), only: "make_move")
     tab.click("Make this move")
     make_moves(ann, bo, id, "A1 D1")

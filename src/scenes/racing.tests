@@ -1,13 +1,12 @@
 // Ann, Bo and a host all act on one game at once. Whatever they're told has to be what a plain
 // model would have told them, taking the calls one at a time in some order.
-import calls { Seen }
 import concurrency_check { Timing }
 import tasks
 import server/scenarios { TestClient, move_clock }
 import ../../share/position { move_of }
 import ../../share/status { Status }
 import ../account { joined, signed_in }
-import ../endings
+import ../endings { calling_off, claiming }
 import ../games
 import ../lobby
 import ../main { play_without_page }
@@ -97,8 +96,8 @@ fn Table.send(self, client: TestClient, act: Act) -> Answer {
     :move(turn) =>
       client.send(Server.games.make_move(@game_id, turn, move_of(["A1", "D1", "A2"][turn])))
     :resign => client.send(Server.endings.resign(@game_id))
-    :call_off(turn) => client.send(Server.endings.call_off(@game_id, Seen.of(Int(turn))))
-    :claim_win(turn) => client.send(Server.endings.claim_win(@game_id, Seen.of(Int(turn))))
+    :call_off(turn) => client.send(calling_off(@game_id, turn))
+    :claim_win(turn) => client.send(claiming(@game_id, turn))
     :note => client.send(Server.notes.send(@game_id, "Hello"))
     :rematch => _ = client.send(Server.rematches.start(@game_id))
     :pair => _ = client.send(Server.pairing.pair(@bo_id, @ann_id))

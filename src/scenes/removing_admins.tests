@@ -1,21 +1,14 @@
 // What becomes of the waiting invitations when an admin is demoted or disabled.
 import tasks
 import test_tabs { css }
-import server/scenarios { TestClient, anonymous, checkpoint, wait }
-import ../account { address_of, mailed_code, signed_in }
+import server/scenarios { TestClient, anonymous, wait }
+import ../account { address_of, signed_in }
 import ../main { play, play_without_page }
-import ../people { Person, id_of, invited }
+import ../people { Person, id_of, invited, send_invitation }
 import ../reset
 import ../roles { Role }
 
 with scenarios, test_tabs
-
-// Returns the code in their link.
-fn invite(staff: TestClient, name: Str, role: Role) -> Text {
-  since = checkpoint()
-  staff.send(Server.people.invite(name, address_of(name), role))
-  mailed_code(name, since)
-}
 
 fn link_works(code: Str) -> Bool {
   anonymous().send(Server.reset.set_password(code, "a-password")) catch e {
@@ -29,11 +22,14 @@ fn link_works(code: Str) -> Bool {
 test "removing an admin withdraws the invitations to be a host or an admin, and says which" {
   play(() => {
     (admin, (cy, _)) = (signed_in("admin"), invited("Cy", :admin))
-    (eve, fay, gus) =
-      (invite(cy, "Eve", :admin), invite(cy, "Fay", :player), invite(cy, "Gus", :player))
+    (eve, fay, gus) = (
+      send_invitation(cy, "Eve", :admin),
+      send_invitation(cy, "Fay", :player),
+      send_invitation(cy, "Gus", :player),
+    )
     _ = cy.send(Server.people.set_role(id_of(cy, "Fay"), :host))
-    expect link_works(invite(cy, "Hal", :host))
-    ivy = invite(admin, "Ivy", :host)
+    expect link_works(send_invitation(cy, "Hal", :host))
+    ivy = send_invitation(admin, "Ivy", :host)
 
     tab = admin.open_tab("/people")
     tab.click("Change cy@example.com")
@@ -50,7 +46,7 @@ test "removing an admin withdraws the invitations to be a host or an admin, and 
       "gus@example.com · player, invited",
       "hal@example.com · host",
     ]
-    expect link_works(gus) and link_works(invite(admin, "Ivy", :host))
+    expect link_works(gus) and link_works(send_invitation(admin, "Ivy", :host))
     expect signed_in("Ivy").send(Server.account.me())?.is_host == true
   })
 }
@@ -58,7 +54,7 @@ test "removing an admin withdraws the invitations to be a host or an admin, and 
 test "an admin who is being removed can't slip an invitation through" {
   play_without_page(() => {
     (admin, (cy, cy_id)) = (signed_in("admin"), invited("Cy", :admin))
-    eve = invite(cy, "Eve", :admin)
+    eve = send_invitation(cy, "Eve", :admin)
     removal = each(Server.people.set_role(cy_id, :host), Server.people.set_disabled(cy_id, true))
     replies = simulate(only: [], () => tasks.map_index(3, i => match i {
       0 => cy.post_call(Server.people.invite("Fay", address_of("Fay"), :admin))
@@ -82,7 +78,7 @@ type Act = invite(Role) | give(Role) | disable | enable | accept
 // Returns the code in a new link. It's no matter if this is refused.
 fn attempt(staff: TestClient, act: Act, name: Str, id: Str, code: Str) -> Text? {
   _ = match act {
-    :invite(role) => return invite(staff, name, role) catch _ { none }
+    :invite(role) => return send_invitation(staff, name, role) catch _ { none }
     :give(role) => staff.post_call(Server.people.set_role(id, role))
     :disable => staff.post_call(Server.people.set_disabled(id, true))
     :enable => staff.post_call(Server.people.set_disabled(id, false))
@@ -107,7 +103,7 @@ fn check_invitations(steps: [(Bool, Act, Name)]) {
     _ = (invited("di", :admin), invited("hal", :host))
     var codes = Map<Text, Text>()
     for (name, role) in [("eve", Role.admin), ("fay", Role.host), ("gus", Role.player)] {
-      codes[name] = invite(cy, name, role)
+      codes[name] = send_invitation(cy, name, role)
     }
 
     for (is_by_cy, act, who) in steps {

@@ -7,6 +7,7 @@ import ../../share/position { Move, moves_of }
 import ../games { make_moves }
 import ../main { play }
 import ../pairing { new_game }
+import ./moving { square_button }
 
 with scenarios, test_tabs
 
@@ -101,7 +102,7 @@ type Press = pick(Move) | choose_again | confirm | escape | look_back
 
 fn attempt(tab: BrowserTab, press: Press) {
   match press {
-    :pick(:build(square)) => press_if_offered(tab, css("button[aria-label^='{square.name()} in']"))
+    :pick(:build(square)) => press_if_offered(tab, square_button(square.name()))
     :pick(move) => press_if_offered(tab, narration.command(move))
     :choose_again => press_if_offered(tab, "Choose again")
     :confirm => press_if_offered(tab, css(".turn .primary"))

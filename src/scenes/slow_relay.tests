@@ -1,11 +1,10 @@
 // An email that goes out of date while it's being sent. The usual fake relay is only slow once it
 // has the whole email, so this scene plays the relay itself, a line at a time.
-import calls { Seen }
 import server/scenarios { close, listen_at, start, wait, write_bytes_until }
 import ../account { signed_in }
 import ../earlier_release { save_as_earlier_release }
 import ../email_switch
-import ../endings
+import ../endings { calling_off }
 import ../main { play_unstarted }
 
 with scenarios
@@ -26,7 +25,7 @@ test "an email is never finished if its reader turns emails off while the relay 
     start([])
     (ann, bo, turns_off) = (signed_in("Ann"), signed_in("Bo"), each(false, true))
     listen_at("relay", 2525)
-    ann.send(Server.endings.call_off("1", Seen.of(0)))
+    ann.send(calling_off("1", 0))
     expect answer("220 Ready").starts_with("EHLO")
     expect answer("250 Hello").starts_with("MAIL FROM")
     expect answer("250 OK") == "RCPT TO:<bo@example.com>\r\n"

@@ -1,11 +1,10 @@
 // A player stops moving, and their opponent is left waiting.
-import calls { Seen }
 import test_tabs { css }
 import server/scenarios { becomes_true, move_clock, wait }
 import ../../share/grid { Side }
-import ../../share/position { whole_game }
+import ../../share/position { cut_after, cut_last_move, whole_game }
 import ../account { joined }
-import ../endings { claiming }
+import ../endings { calling_off, claiming }
 import ../games { make_moves, moving }
 import ../notes
 import ../main { play }
@@ -17,7 +16,7 @@ with scenarios, test_tabs
 test "a player who is about to lose can't avoid it by never making their last move" {
   play(() => {
     (ann, bo, id) = new_game()
-    make_moves(ann, bo, id, whole_game.words().list()[..23].join(" "))
+    make_moves(ann, bo, id, cut_last_move(whole_game).0)
     wait(168h)
     tab = ann.open_tab("/games/{id}")
     tab.click("Claim the win")
@@ -30,7 +29,7 @@ test "wherever a player stops, a week later their opponent can get out without l
   set_time_limit(2m)
   play(() => {
     ((ann, bo, id), turn) = (new_game(), each(0..24))
-    make_moves(ann, bo, id, whole_game.words().list()[..turn].join(" "))
+    make_moves(ann, bo, id, cut_after(whole_game, turn).0)
     (waiting, side) = if turn % 2 == 0 { (bo, Side.east) } else { (ann, Side.west) }
     wait(168h)
 
@@ -133,7 +132,7 @@ test "a game that Eastmere never takes up can be called off after seven days, an
     move_clock(144h)
     wait(1m)
     expect west.texts(buttons) == ["Resign"]
-    expect ann.send(Server.endings.call_off(id, Seen.of(1))) fails e and e.kind is :forbidden
+    expect ann.send(calling_off(id, 1)) fails e and e.kind is :forbidden
 
     move_clock(24h)
     expect becomes_true(1m, () => west.texts(buttons) == ["Call off", "Resign"])

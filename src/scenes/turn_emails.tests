@@ -1,10 +1,10 @@
 // The emails about a turn: Your move, Last day and Time is up.
-import calls { Edit, Seen }
+import calls { Edit }
 import test_tabs { open_tab }
 import server/scenarios { checkpoint, wait }
 import ../../share/position { whole_game }
 import ../account { sign_in_by_form, signed_in }
-import ../endings { claiming }
+import ../endings { calling_off, claiming }
 import ../game_mail { inbox, news, titles }
 import ../games { make_moves }
 import ../main { play }
@@ -107,7 +107,7 @@ test "if Eastmere never moves, Westmark is offered no win, but can call the game
     expect titles(since, "Ann") == ["Time is up"]
     expect news(since, "Ann")[1..] == ["You can call the game off, or keep waiting."]
 
-    signed_in("admin").send(Server.endings.call_off(id, Seen.of(1)))
+    signed_in("admin").send(calling_off(id, 1))
     wait(2m)
     expect titles(since, "Ann") == ["Time is up", "Game over"] and inbox(since, "admin").is_empty()
     for name in ["Ann", "Bo"] {

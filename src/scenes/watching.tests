@@ -1,7 +1,7 @@
 // What the game screen shows.
 import test_tabs { BrowserTab, css }
 import server/scenarios { becomes_true }
-import ../../share/position { drawn_game, whole_game }
+import ../../share/position { cut_after, drawn_game, whole_game }
 import ../account { joined }
 import ../games { make_moves }
 import ../main { play }
@@ -43,14 +43,14 @@ test "a spectator sees the coins and the harvests change, and who wins" {
     expect tab.is_visible("You're watching") and tab.is_visible("Ann's move")
     expect tab.texts(css(".coins")) == ["0 coins", "0 coins"]
 
-    words = whole_game.words().list()
-    make_moves(ann, bo, id, words[..5].join(" "))
+    (opening, rest) = cut_after(whole_game, 5)
+    make_moves(ann, bo, id, opening)
     expect becomes_true(5s, () => tab.is_visible("Bo's move") and tab.is_visible("Round 3 of 12"))
     expect tab.texts(css(".coins")) == ["7 coins", "8 coins"]
     expect tab.texts(css(".income")) == ["+4 a round", "+2 a round"]
     expect tab.texts(css(".country.active h2")) == ["Bo"]
 
-    make_moves(ann, bo, id, words[5..].join(" "))
+    make_moves(ann, bo, id, rest)
     expect becomes_true(5s, () => tab.is_visible("Ann won"))
     expect tab.texts(css(".coins")) == ["162 coins", "153 coins"]
     expect tab.count(css(".income")) == 0
