@@ -1,17 +1,20 @@
-// Names that could disturb the sentences that they're put in.
+// Names that could disturb the sentences that they're put in, or be taken for someone else's.
 import calls { Edit }
 import json
 import test_tabs { css }
-import server/scenarios { Reply, TestClient, anonymous, becomes_true, start }
+import server/scenarios { Reply, TestClient, anonymous, becomes_true, checkpoint, start, wait }
 import ../../share/names
+import ../../share/position { east_on_farms }
 import ../account { joined, signed_in }
 import ../earlier_release { save_as_earlier_release }
 import ../endings
+import ../game_mail { news }
 import ../games { make_moves }
 import ../main { play, play_unstarted }
 import ../notes
 import ../pairing { new_game, paired }
 import ../requests
+import ./tiebreak { verdict }
 
 with scenarios, test_tabs
 
@@ -182,5 +185,34 @@ test "a name that's written from right to left is kept apart from a note's time"
     _ = bo.send(Server.account.rename(Edit.of("Bo", "שרה")))
     bo.send(Server.notes.send(id, "Hello"))
     expect ann.open_tab("/games/{id}").texts(css(".note small bdi")) == ["שרה"]
+  })
+}
+
+test "the loser is told who won, even if the names only differ in ways that can't be seen" {
+  set_time_limit(2m)
+  (west, east, winner) = each(
+    ("Ann", "You\u{200b}", "Eastmere"),
+    ("Ann", "You\u{a0}", "Eastmere"),
+    ("Ann", "Westmark\u{200b}", "Eastmere"),
+    ("Ann Lee", "Ann  Lee", "Eastmere"),
+    ("李明", "李明\u{3000}", "Eastmere"),
+    ("Zo\u{eb}", "Zoe\u{308}", "Eastmere"),
+    ("Émile", "émile", "Eastmere"),
+    ("Zoe", "Zoë", "Zoë"),
+    ("Ann Lee", "Ann Lea", "Ann Lea"),
+  )
+
+  play(() => {
+    ((ann, bo, id), since) = (new_game(), checkpoint())
+    expect ann.send(Server.account.rename(Edit.of("Ann", west))) == west
+    expect bo.send(Server.account.rename(Edit.of("Bo", east))) == east
+    make_moves(ann, bo, id, east_on_farms)
+    wait(5s)
+    expect news(since, "Ann")[0].contains("played. {winner} won on farms.")
+    tab = ann.open_tab("/")
+    expect tab.texts(css(".game-card h3")) == ["{winner} won on farms"]
+    tab.click(css(".game-card"))
+    expect verdict(tab)[0] == "{winner} won on farms"
+    expect verdict(bo.open_tab("/games/{id}"))[0] == "You won on farms"
   })
 }

@@ -1,5 +1,4 @@
 // Games that finish with equal coins, or nearly, as their page, cards and emails tell them.
-import calls { Edit }
 import test_tabs { BrowserTab, css }
 import server/scenarios { checkpoint, kill, start, wait }
 import ../../share/position {
@@ -18,7 +17,7 @@ import ../standings
 with scenarios, test_tabs
 
 // The headline beside the map, and the sentence under it.
-fn verdict(tab: BrowserTab) -> List<Text> { tab.texts(css(".turn h2, .turn p")) }
+pub fn verdict(tab: BrowserTab) -> List<Text> { tab.texts(css(".turn h2, .turn p")) }
 
 test "equal coins go to the country with more farms, and everyone is told the same" {
   play(() => {
@@ -131,34 +130,5 @@ test "a game that an earlier release left with one move to go is decided by farm
     kill()
     start([])
     expect ann.send(Server.games.one("1")).status == :won_on_farms(:west)
-  })
-}
-
-test "the loser is told who won, even if the names only differ in ways that can't be seen" {
-  set_time_limit(2m)
-  (west, east, winner) = each(
-    ("Ann", "You\u{200b}", "Eastmere"),
-    ("Ann", "You\u{a0}", "Eastmere"),
-    ("Ann", "Westmark\u{200b}", "Eastmere"),
-    ("Ann Lee", "Ann  Lee", "Eastmere"),
-    ("李明", "李明\u{3000}", "Eastmere"),
-    ("Zo\u{eb}", "Zoe\u{308}", "Eastmere"),
-    ("Émile", "émile", "Eastmere"),
-    ("Zoe", "Zoë", "Zoë"),
-    ("Ann Lee", "Ann Lea", "Ann Lea"),
-  )
-
-  play(() => {
-    ((ann, bo, id), since) = (new_game(), checkpoint())
-    expect ann.send(Server.account.rename(Edit.of("Ann", west))) == west
-    expect bo.send(Server.account.rename(Edit.of("Bo", east))) == east
-    make_moves(ann, bo, id, east_on_farms)
-    wait(5s)
-    expect news(since, "Ann")[0].contains("played. {winner} won on farms.")
-    tab = ann.open_tab("/")
-    expect tab.texts(css(".game-card h3")) == ["{winner} won on farms"]
-    tab.click(css(".game-card"))
-    expect verdict(tab)[0] == "{winner} won on farms"
-    expect verdict(bo.open_tab("/games/{id}"))[0] == "You won on farms"
   })
 }

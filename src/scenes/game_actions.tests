@@ -1,4 +1,4 @@
-// Ending a game early, through the page.
+// The buttons at the top of a game: Resign, Decline, Call off and Rematch.
 import test_tabs { css }
 import server/scenarios { becomes_true }
 import ../../share/position { whole_game }
