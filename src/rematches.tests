@@ -221,15 +221,14 @@ test "whatever a player keeps doing, they add two games at most while their oppo
 
 // Ann meets either Bo or Cy, who never meet each other. The game that's asked for gets up to two
 // moves, and then Westmark ends it.
-type Rival = Int where 1 <= it <= 2
+type Person = ann | bo | cy
 type Asker = ann | rival | host
 type MoveCount = Int where 0 <= it <= 2
-data Meeting { rival: Rival, asker: Asker, moves: MoveCount }
+data Meeting { rival: Person, asker: Asker, moves: MoveCount } where rival != :ann
 
-// The people are numbered from Ann, who is 0.
-type Event = started(by: Int, against: Int) | moved(by: Int, against: Int)
+type Event = started(by: Person, against: Person) | moved(by: Person, against: Person)
 
-fn rematches_since_their_move(events: [Event], player: Int, opponent: Int) -> Int {
+fn rematches_since_their_move(events: [Event], player: Person, opponent: Person) -> Int {
   their_move = events.find_last_where(it => it == :moved(opponent, player)) else 0
   events[their_move..].count(it => it == :started(player, opponent))
 }
@@ -239,39 +238,42 @@ test "a rematch is refused just when its player has started two since that oppon
 ) {
   set_time_limit(2m)
   play_without_page(() => {
-    names = ["Ann", "Bo", "Cy"]
-    people = names.map(name => joined(name))
-    var finished = List<(Int, Text)>(), events = List<Event>()
-    earlier = [1, 1, 1, 1, 2, 2, 2, 2].map(rival => Meeting { rival, asker: :host, moves: 2 })
+    clients = Map.of(Person.all, person => (person, joined(person.name)))
+    var finished = List<(Person, Text)>(), events = List<Event>()
+    earlier = [Person.bo, Person.cy].flat_map(rival => {
+      List.filled(4, Meeting { rival, asker: :host, moves: 2 })
+    })
+
     for meeting in earlier + meetings[..] {
-      rival = Int(meeting.rival)
+      (ann, rival) = (Person.ann, meeting.rival)
       id = if meeting.asker is :host {
-        paired("Ann", names[rival])
+        paired(ann.name, rival.name)
       } else {
-        (player, opponent) = if meeting.asker is :ann { (0, rival) } else { (rival, 0) }
+        (player, opponent) = if meeting.asker is :ann { (ann, rival) } else { (rival, ann) }
         at = finished.find_where(it => it.0 == rival) else continue
         starting = Server.rematches.start(finished[at].1)
         if rematches_since_their_move(events, player, opponent) >= 2 {
-          expect people[player].send(starting) fails e and e.message == two_already
+          expect clients[player].send(starting) fails e and e.message == two_already
           continue
         }
 
         events.push(:started(player, opponent))
         _ = finished.remove(at)
-        people[player].send(starting)
+        clients[player].send(starting)
       }
 
-      is_ann_west = people[0].send(Server.games.one(id)).my_side == some(:west)
-      banks = if is_ann_west { [0, rival] } else { [rival, 0] }
-      for turn in 0..meeting.moves {
-        people[banks[turn]].send(moving(id, turn, ["A1", "D1"][turn]))
-        events.push(:moved(banks[turn], banks[1 - turn]))
+      is_ann_west = clients[ann].send(Server.games.one(id)).my_side == some(:west)
+      (west, east) = if is_ann_west { (ann, rival) } else { (rival, ann) }
+      opening = [(west, east, "A1"), (east, west, "D1")]
+      for turn, (player, opponent, word) in opening[..meeting.moves] {
+        clients[player].send(moving(id, turn, word))
+        events.push(:moved(player, opponent))
       }
 
       if meeting.moves == 0 {
-        people[banks[0]].send(calling_off(id, 0))
+        clients[west].send(calling_off(id, 0))
       } else {
-        people[banks[0]].send(Server.endings.resign(id))
+        clients[west].send(Server.endings.resign(id))
         finished.push((rival, id))
       }
     }
