@@ -91,13 +91,11 @@ export mutation set_role(
   role: Role,
 ) -> List<Withdrawn> {
   roles.check_at_least(staff.role, :admin)
-  removes_admin = role != :admin and tx.members.get(id) is some(member) and is_joined_admin(member)
+  before = tx.members.get(id)
   members.set_role(edit tx, id, role.rank(), members.as_staff(staff), database)
-  if removes_admin { withdraw_staff_invitations(staff, edit db, edit tx) } else { [] }
+  withdraw_if_admin_was_removed(staff, edit db, edit tx, before)
 }
 
-// For someone who has left. They're signed out, can't sign in and aren't emailed, and their rows
-// stay.
 export mutation set_disabled(
   staff: Staff,
   edit db: State,
@@ -105,26 +103,43 @@ export mutation set_disabled(
   id: Text,
   is_disabled: Bool,
 ) -> List<Withdrawn> {
-  if not is_disabled {
-    outbox.catch_up(edit db, edit tx, id)
-    members.enable(edit tx, id, members.as_staff(staff), database)
-    return []
-  }
-
-  removes_admin =
-    tx.members.get(id) is some(member) and is_joined_admin(member) and not member.disabled
-  members.disable(edit tx, id, members.as_staff(staff), database)
-  outbox.drop_unsent(edit tx, id)
-  if removes_admin { withdraw_staff_invitations(staff, edit db, edit tx) } else { [] }
+  before = tx.members.get(id)
+  if is_disabled { disable(staff, edit tx, id) } else { enable(staff, edit db, edit tx, id) }
+  withdraw_if_admin_was_removed(staff, edit db, edit tx, before)
 }
 
-fn is_joined_admin(member: Member) -> Bool {
-  member.role >= Role.admin.rank() and not member.invited
+// For someone who has left. They're signed out, can't sign in and aren't emailed, and their rows
+// stay.
+fn disable(staff: Staff, edit tx: Tx, id: Str) {
+  members.disable(edit tx, id, members.as_staff(staff), database)
+  outbox.drop_unsent(edit tx, id)
+}
+
+fn enable(staff: Staff, edit db: State, edit tx: Tx, id: Str) {
+  outbox.catch_up(edit db, edit tx, id)
+  members.enable(edit tx, id, members.as_staff(staff), database)
+}
+
+// An admin who has joined is removed by losing their role or their account. So demoting one who is
+// already disabled counts, and disabling them again, which takes nothing from them, doesn't.
+fn is_admin_removed(before: Member, after: Member) -> Bool {
+  was_admin = before.role >= Role.admin.rank() and not before.invited
+  was_admin and (after.role < Role.admin.rank() or (after.disabled and not before.disabled))
 }
 
 // Any invitation to be a host or an admin may be a removed admin's way back in. Nothing says who
-// sent one or gave it its role, so they all go.
-fn withdraw_staff_invitations(staff: Staff, edit db: State, edit tx: Tx) -> List<Withdrawn> {
+// sent one or gave it its role, so they all go. `before` is the account that has just been changed,
+// as it was.
+fn withdraw_if_admin_was_removed(
+  staff: Staff,
+  edit db: State,
+  edit tx: Tx,
+  before: Member?,
+) -> List<Withdrawn> {
+  old_account = before else return []
+  new_account = tx.members.get(old_account.id) else panic("changing an account doesn't remove it")
+  if not is_admin_removed(old_account, new_account) { return [] }
+
   waiting = tx.members.list().items.filter(it => it.invited and it.role >= Role.host.rank())
   withdrawn = waiting.map(it => Withdrawn { name: account.name_of(db, it.id), email: it.name })
   for invitee in waiting { remove_invitee(staff, edit db, edit tx, invitee.id) }
