@@ -10,10 +10,12 @@ pub fn is_plain(name: Str) -> Bool {
   true
 }
 
-pub fn made_plain(name: Str) -> Text {
+pub fn made_plain(name: Str) -> Text { without(name, is_disruptive) }
+
+fn without(name: Str, is_left_out: fn(Char) -> Bool) -> Text {
   var kept = ""
   for character in name.chars {
-    if not is_disruptive(character) { kept.push_char(character) }
+    if not is_left_out(character) { kept.push_char(character) }
   }
 
   kept
@@ -42,16 +44,10 @@ fn have_distinct_keys(names: [Text]) -> Bool {
   Set.of(names.map(name => unicode.name_key(name))).size == names.size
 }
 
-fn inked_part(name: Str) -> Text {
-  var kept = ""
-  for character in name.chars {
-    if not is_blank(character) { kept.push_char(character) }
-  }
+fn inked_part(name: Str) -> Text { unicode.nfc(without(name, leaves_no_ink)) }
 
-  unicode.nfc(kept)
-}
-
-fn is_blank(character: Char) -> Bool {
+// This is only for comparing names. One that's made of such characters may still be accepted.
+fn leaves_no_ink(character: Char) -> Bool {
   // Unicode doesn't list these as spaces or as invisible: the blanks of braille and of music, and
   // the marks for notes and objects in a text.
   draws_nothing = character is '\u{2800}' | '\u{1d159}' | '\u{fff9}'..='\u{fffc}'
