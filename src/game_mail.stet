@@ -37,24 +37,19 @@ fn send(job: jobs.Job<Email>) {
   // So no answer from the relay can change a game.
   claim never uses saved_state.Database.change
 
-  (mailer, site_url) = (mail_settings.mailer(), mail_settings.site_url())
-  (address, letter) = prepare(job.value, site_url) else {
+  mailer = mail_settings.mailer()
+  (address, letter) = prepare(job.value, mailer.site_url) else {
     // If the clock has been set back since this fell due, it isn't stale, but early.
     if Clock.now() < job.added_at { fail jobs.again_in(30s) }
     return
   }
 
-  message = smtp.Mail {
-    sender: smtp.Mailbox { name: "", address: mailer.sender },
-    to: [smtp.Mailbox { name: "", address }],
-    subject: letter.subject,
-    text: letter.text,
-  }
+  message = mailer.message(address, letter.subject, letter.text)
 
   // The key lets a mailbox hide a second copy. A slow relay may leave time for a move, so this
   // asks again at the last moment.
   jobs.require_sent(mail.try_send_smtp_if(mailer.relay, job.idempotency_key, message, () => {
-    prepare(job.value, site_url) is not none
+    prepare(job.value, mailer.site_url) is not none
   }))
 }
 
