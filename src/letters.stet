@@ -36,12 +36,12 @@ pub fn write(email: Email, game: Game, seats: Seats, now: Moment, site_url: Href
 }
 
 fn your_move(game: Game, seats: Seats) -> List<Text> {
-  now = game.position()
-  turn = "It's your move, in round {now.round()} of {round_count}."
-  if game.moves.is_empty() { return [turn, coins(now, seats)] }
+  current = game.position()
+  turn = "It's your move, in round {current.round()} of {round_count}."
+  if game.moves.is_empty() { return [turn, coins(current, seats)] }
 
-  last_move = narration.news(seats, position_after(game.moves[..game.moves.size - 1]), now)
-  [turn, last_move, coins(now, seats), deadline(game, seats, "run out")]
+  last_move = narration.news(seats, position_after(game.moves[..game.moves.size - 1]), current)
+  [turn, last_move, coins(current, seats), deadline(game, seats, "run out")]
 }
 
 fn deadline(game: Game, seats: Seats, verb: Str) -> Text {

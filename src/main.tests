@@ -15,7 +15,8 @@ pub fn play_unstarted(relay: Str? = none, scene: fn()) {
   play_on(main, autostart: false, relay: relay, scene)
 }
 
-// Put any settings that the server needs here, as in "LIMIT=5".
+// Every scene's server has the same first admin, and mails through the relay that's called "smtp"
+// unless it's given another.
 fn play_on(server: concurrent fn() -> u8, autostart: Bool = true, relay: Str? = none, scene: fn()) {
   settings: [Str] = [
     "ADMIN_EMAIL=admin@example.com",

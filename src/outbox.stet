@@ -33,10 +33,12 @@ pub fn follow_games(before: State, edit after: State, edit tx: Tx) {
   }
 }
 
+// `all_changes` is how the store lets us visit just the rows that a change touched, and not every
+// game. It's meant for rules, and stops at the first false, so this always answers true.
 fn changed_games(before: State, after: State) -> List<(Text, Game)> {
   var found = List<(Text, Game)>()
-  _ = after.games.all_changes(before.games, (id, _, now) => {
-    if now is some(game) { found.push((id, game)) }
+  _ = after.games.all_changes(before.games, (id, _, new_game) => {
+    if new_game is some(game) { found.push((id, game)) }
     true
   })
 

@@ -1,5 +1,5 @@
-// Compares the emails that arrive with a plain model, which goes through the ticket's rules an hour
-// at a time.
+// Compares the emails that arrive with a plain model, which goes through the rules in NOTES.md an
+// hour at a time.
 import tasks
 import server/scenarios { checkpoint, send_sigterm, set_peer, start, wait }
 import ../../share/grid { Side }
