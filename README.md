@@ -1,94 +1,69 @@
 # The River Is the Border
 
-A land game for two friends. On your turn you build a farm, or bend the river that divides your countries. After twelve harvests, the richer country wins, or with equal coins the one that has more farms. A host pairs the players, who have seven days for each move, see each other's moves as they're made, can pass private notes, and can replay the game or start a rematch. They're emailed when a game needs them, unless they turn that off. There are standings, and a computer to practice against.
+This is a web app in which two friends play a land game. They are the countries Westmark and Eastmere, on opposite banks of a river. On your turn you build a farm, or bend the river so that land changes sides. The richer country wins after twelve harvests.
+
+You run the server for a circle of friends, and a host pairs them. Each player has seven days for a move, and is emailed when a game needs them. They can pass private notes, start a rematch, watch other games, see the standings, and practice against the computer. The **Rules** screen teaches the game, and NOTES.md has every rule.
+
+## Getting to the first move
+You need Stet, and Node 22.15 or later. Run this in the project's folder:
 
     ADMIN_EMAIL=you@example.com ADMIN_PASSWORD=a-long-password stet run --watch
 
-Open http://127.0.0.1:8081, and sign in with those. An admin is also a host. Have a friend create an account (each email is printed, including their code), and start a game under **Pair**. With no settings the server still starts, but has no host, so there's only practice. Admins make other hosts under **People**, and can demote or disable each other. `stet test` runs the tests. Both commands need Node 22.15 or later, and the tests of layout need Chromium.
+1. Once it prints "Open http://127.0.0.1:8081", go there, and sign in as you@example.com with a-long-password. You are called Admin, and you can both host and play.
+2. Your friend opens the same address in a private window on this machine, and presses **Create an account**. They enter bo@example.com, the name Bo and a password, and press **Join**.
+3. No mail is really sent, so find their code in your terminal, under "Your code to join". They enter it, and press **Join** again.
+4. In your own window, press **Pair**. Choose Admin for Westmark and Bo for Eastmere, and press **Start the game**.
+5. Open the game under **Games**. Press a square on the left of the river, and then **Make this move**. It's now Bo's move.
 
-NOTES.md has the rules, and what was decided where the brief is silent, such as when a farm is washed away.
+The games are saved in the folder data/. To let friends play from their own devices, see [Putting it online](#putting-it-online).
 
 ## What's proved
-**The rules of play.** `stet prove` shows these for every position:
-- A move is allowed exactly when the rules allow it. Neighboring rows of the river stay within one column, and no reply to a shift undoes it.
-- Building adds one farm. A shift moves one row by one square, and removes just the farms that it leaves with the river on three sides.
-- A harvest follows each second move and no other. A farm pays its builder 3 at home, and abroad pays its builder 1 and its new country 2. No move takes coins away.
-- There's always a legal move until the twelfth round ends.
+`stet prove` shows that these hold for every input.
+- **The game follows its rules.** A move is allowed just when the rules allow it, every harvest pays what it should, and there is always a legal move. Unless a game is ended early, the richer country wins. Farms only decide between equal coins, and a draw from before that rule stays a draw.
+- **A request is accepted just when NOTES.md says.** That covers moving, resigning, claiming a win on time, calling a game off, pairing, rematches, notes, asking for a game, and the email switch. Each saves what was asked for and nothing else, apart from the emails that follow.
+- **Nobody can tamper with a game.** Only its players move in it, in turn, or write its notes, and a finished game never changes. Nobody resigns for another, or loses on time before their seven days are up. Whoever has waited that long can always get out without losing.
+- **No player can flood another with games.** Only a host starts a game that isn't a rematch, and a player starts two rematches at most until their opponent moves. Two people have one game going at most.
+- **Nobody acts for someone else.** People only ask for a game and switch emails for themselves, and only a host can remove another's request or set their name. Nobody's notes use up another player's room.
+- **The server reports a game truly.** It sends the saved moves, the right result and the right deadline, and offers to claim the win or call the game off just when that would work. The standings score a game by that same result, and each warning on the first screen is true of one of its reader's games.
+- **An email about a game only goes to one of its players.** Sending only begins if their emails are on, their account isn't disabled, and it's the latest one due to them. Sending it changes no game.
+- **Notes are private.** Anyone but the two players is refused them, even an admin. They make no difference to what an email says, or to what others are told when they look at games, the standings or their settings.
 
-**Whole games.** share/rulebook.stet states the rules again, for a list of moves, and calls none of the code.
-- A list of moves is a game exactly when the rulebook says so, and replaying it gives the rulebook's river, farms and coins.
-- Unless a game was ended early, its winner is the country that's richer after its 24 moves. Only if the coins are equal is it the one with more farms on its side of the river, and equal farms are a draw. Nobody loses in any other way than that, or by resigning or running out of time.
-- A game that was drawn before farms broke ties stays drawn. Recognizing such a game in an earlier release's data is only tested.
-- Whoever opens a game is sent its saved moves and that result. Its players are sent when the seven days run out, and are told that they may claim the win or call it off just when that would work. That each country is shown with its own player's name is only tested.
-- The standings score each country's win, draw or loss by the same result. That every finished game is counted once, and for the right people, is only tested.
-
-**What's accepted.** Each of these is accepted exactly when NOTES.md says, and then saves what was asked for and nothing else, apart from the emails that follow from it:
-- A move, a resignation, a claim of a win on time, and declining or calling off a game. So a player who has waited seven days for a move can always claim the win or call the game off.
-- A host's pairing, which also ends those two people's requests, and a player's rematch, whether the game was won, drawn, resigned or lost on time. A rematch is refused if they've started two since that opponent last moved against them, and each such move lifts that limit.
-- A note, even once the game is over, and nobody's note ever takes away another player's room. Counting how many of their 250 a player has used is only tested.
-- Asking for a game, or taking that back, and turning one's emails on or off.
-
-**What's never saved.** These hold for every call that saves something, including one that's added later. The server also checks them on each save.
-- Moves are added one at a time, are legal, and are made by the player whose turn it is.
-- No game is removed or given other players, and one that's over never changes.
-- Only a host starts a game, except for a player's rematch of one that they've finished.
-- A player starts two rematches at most against someone until that person moves in a game between them. Rematches from before that limit aren't counted.
-- Nobody plays against themselves, and no change gives two people a second game while they have one going.
-- Only a player who has moved can resign, and only for themselves. A game is only called off by a player who hasn't moved in it, by Westmark once Eastmere is seven days late with their first move, or by a host who isn't playing.
-- Nobody loses on time unless they had moved, it had been their turn for seven days, and their opponent claimed it. Each move restarts the seven days, and nothing else does.
-- Only a game's players write its notes, under their own side, and no note is changed.
-- People only ask for a game for themselves, and only a host can remove someone else's request or set their name. Nobody changes another person's email switch.
-
-**Emails and warnings.**
-- Each try at an email about a game is addressed to one of its two players and nobody else. It only begins if their switch is on, their account isn't disabled, and it's the latest email due to them about that game. That this goes by the current game and time is only tested, as are the email's words and that it's sent at all. Canceling one that goes out of date in the middle of a slow send is neither proved nor tested.
-- The rule behind the cards and the emails gives "Last day" from 144 hours until 168. After that it offers the win just when a claim would work, and to call the game off just when Eastmere is late with their first move. The first screen is only sent such warnings about its reader's own games. That it's sent all of them is only tested.
-- Scheduling an email changes no game, and the code that sends one saves nothing.
-- No note makes any difference to what an email says, or to whether one that has fallen due may go. That a note doesn't make one fall due is only tested.
-
-**What's kept private.**
-- Anyone but its two players who asks for a game's notes is refused, even an admin.
-- Those notes make no difference to what anyone else is told when they look at a game, a list of games, the standings or their settings, even in a refusal. That no note gets out in another way is only tested: in a list of accounts, among another game's notes, or in the reply to a call that saves something.
-- The query that says who is signed in tells a visitor nothing. That it's the only one open to them is tested.
-
-### Where the proofs stop
-- They're about calls that return. A call that panics saves nothing, and no proof rules that out for a request, though replaying moves never panics.
-- They trust Stet's store, the server's clock, and Stet's sign-in to say who is calling and in what role. Who may give a role or disable an account is only tested. The proofs are about accounts, so they don't stop a host who plays from using a second one.
-- They begin at a query, a mutation or a job, and end at its result or at the call to the mail relay. Nothing about the page is proved, though it plays by the same proved rules.
-- They don't cover rows that another release saved. A release checks that each of those games can be replayed, and won't start otherwise, which is tested on the built server. It doesn't check that they have the same coins and winners, so a release that changes what farms pay has to see to that itself.
+The proofs trust Stet's store, its sign-in and the server's clock. They cover calls that return, and one that crashes saves nothing. They don't cover the page, or data that another release saved.
 
 ## What's only tested
-- That a visitor can only load the page, sign in, join or reset a password. That test asks the server for its routes, so it covers new ones. Another lists the routes that a player is refused.
-- That a visitor can't tell a player's name or that a game was played, that only a host can tell an email address, and that no route at all, even one that saves, tells an outsider that a note was sent.
-- That demoting or disabling an admin withdraws every waiting invitation to be a host or an admin, and nothing else. That's tried on generated runs of invitations and changes of role, and in a race with the admin who is being removed.
-- That players get their notes back in order, and that a note has up to 300 characters, which is checked on every call.
-- That a name with a control character or a direction mark is refused wherever it's entered, and that one which was saved earlier is shown without them.
-- That each email is sent on time and once, through outages of the relay, restarts and crashes, and that none follows from a time when its reader's emails were off. Generated runs of moves, waits, outages and switches are compared with a plain model.
-- What each email says, that it has no one else's address, that no move waits for the relay, and that nobody else can tell how a person's switch is set.
-- That no request panics, by a search of generated ones.
-- Several people acting at once: seven races in up to three dozen orders each, and some 200 generated ones that are compared with a plain model. Also lost replies, crashes and restarts.
-- Which games the standings count, and their places and best scores, against a plain count.
-- That a game's cards and its Game over email name the same winner as its page, and the numbers that are given for a win on farms.
-- That sentences use the countries when a name differs from the other player's, or from You, Westmark or Eastmere, only in capitals, spaces, invisible characters or how an accent was typed. Letters from different alphabets that merely look alike aren't caught, so "You" with a Cyrillic о still reads as You.
-- That a confirmed move is shown as being sent, whatever is pressed, until the server answers or the page gives up, and isn't sent after that. That's tried offline, with the server down, and with requests or replies lost.
-- That practice is decided by farms too, and that a practice game which was already drawn stays drawn.
-- That the longest names fit each screen that shows one, which is measured in Chromium at four widths from 320 pixels.
-- That each link on the page leads to a screen that its reader can use.
-- The other lists, accounts and roles, the computer's play, and all that the page shows.
+`stet test` checks these on examples and on generated runs. Its tests of layout need Chromium.
+- **The page** is only tested. That includes the names beside each country, a move that's sent during an outage, long names on small screens, and practice against the computer.
+- **Accounts and roles** are only tested. That includes what a visitor can reach, who sees an email address, and withdrawing invitations when an admin is removed.
+- **The words and the delivery of emails** are only tested. Each is sent once and on time, through outages and restarts. It goes by the game and the time as they are then, and is canceled if it goes out of date during a slow send.
+- **The lists and the counts** are only tested. That includes which games the standings count and for whom, which games and warnings the first screen lists, and how many notes a player has used.
+- **That a note leaks in no other way** is only tested, such as through the reply to a call that saves, or by making an email fall due.
+- **Names** are only tested, both which are refused and which count as the same.
+- **Races, crashes and upgrades** are only tested. That includes several people acting at once, a search for requests that crash, and opening an earlier release's games and draws.
 
-## Where things are
-- share/ has the rules of play and the game's sentences, which the server and the page both use. Start at share/position.stet.
-- src/ is the server. src/state.stet has what it saves and the rules for that, and src/access.stet says who may do what. src/emails.stet says when each email about a game is due, src/outbox.stet saves it, src/letters.stet words it, and src/game_mail.stet sends it. src/scenes/ tests the page, with a tab for each person.
-- site/ is the page. site/src/table.stet lays out a game, and site/src/sending.stet sends a move.
-
-The page uses Stet's look, data table, dialog, menus, toasts, avatars, icons and relative times. It leaves out the combobox, since a plain select is enough for a circle of friends, and tabs, since a game's notes and moves fit beside the map. The harvest chart is drawn by hand, as there's no part for charts.
+## Known limits
+- A name with nothing visible in it can be accepted, and is then shown as it is, so a sentence can read " won on farms".
+- Letters from different alphabets that merely look alike count as different, so "You" with a Cyrillic о still reads as You.
+- A name that looks like a link goes into the opponent's emails as it is, where it may pass for one of the app's own.
+- If the server's clock jumps ahead, a turn's emails can be sent early or skipped, and they aren't sent again once the clock is right.
+- If you disable someone who is still invited and then enable them, their link no longer works, so you have to invite them again.
+- Hosts are trusted. Nothing stops one who plays from using a second account, or from disabling their opponent.
 
 ## Putting it online
-Stet's pages are experimental, and `stet doc KNOWN.pages` lists their known bugs.
-
-For a hosting service, run `stet release --verify --target x86_64-linux-gnu` and then `stet deploy docker`, which adds a Dockerfile and out/backup. Ship everything in out/, and give it these settings. `stet doc DEPLOY BACKUPS` has the rest.
-- HOST=0.0.0.0 serves other machines, and PORT is 8080 by default. HOSTS lists the names that people call it by, separated by commas, such as notes.example.com or a router's nas.lan or nas.fritz.box. The server refuses any other, apart from an address or a local name such as localhost.
+Stet's support for web pages is still experimental. For a hosting service, run `stet release --verify --target x86_64-linux-gnu` and then `stet deploy docker`, which adds a Dockerfile and out/backup. Ship everything in out/, and give it these settings.
+- HOST=0.0.0.0 serves other machines, and PORT is 8080 by default. HOSTS lists the names that people call it by, separated by commas, such as river.example.com. The server refuses any other, apart from an address or a local name such as localhost.
 - STET_BEHIND_PROXY=https says that a proxy in front of it handles TLS. With no proxy, as on a local network, set it to `none`. Passwords and cookies then travel unencrypted.
-- DATA is the folder that it saves in, which has to be on a disk that lasts. After the first start, set DATA_THERE=1, so that it won't start empty if that disk is missing. Back it up with `out/backup --from FOLDER --to NEW_FOLDER`, and never with cp.
-- ADMIN_EMAIL and ADMIN_PASSWORD add an admin. Use an address that's yours, since its mail can reset the password, and that hasn't joined yet, since an existing account isn't promoted. If no admin can sign in, a new address adds another.
-- SMTP is the mail relay's HOST:PORT, and SMTP_LOGIN is user:password@HOST if it needs a login. MAIL_FROM is the sender's address, and SITE_URL is where a mail's links lead. Without them, an email about a game is given up after four days, as it is if the relay stays down.
-- Anyone who can reach the server can join, and then watch games. To admit only those whom a host invites, change share/joining.stet.
+- DATA is the folder that it saves in, which has to be on a disk that lasts. After the first start, set DATA_THERE=1, so that it won't start empty if that disk is missing.
+- ADMIN_EMAIL and ADMIN_PASSWORD add an admin, without whom nobody can be paired. Use an address that's yours, since its mail can reset the password, and that hasn't joined yet, since an existing account isn't promoted. If no admin can sign in, a new address adds another. Admins make other hosts under **People**.
+- SMTP is the mail relay's HOST:PORT, and SMTP_LOGIN is user:password@HOST if it needs a login. MAIL_FROM is the sender's address, and SITE_URL is where a mail's links lead. Without them, no mail reaches anyone.
+
+Anyone who can reach the server can join, and then watch games. To admit only those whom a host invites, change share/joining.stet.
+
+**Back up before each upgrade,** since the earlier release may refuse the data once the newer one has written to it. Use `out/backup --from FOLDER --to NEW_FOLDER`, and never cp. A new release won't start unless every saved game is still legal, but it doesn't check that each has the same winner. Installing one withdraws no invitation.
+
+## Where things are
+Read AGENTS.md before you change the code.
+- share/ has the rules of play and the game's sentences, which the server and the page both use. Start at share/position.stet.
+- src/ is the server. src/state.stet has what it saves and the rules for that, and src/access.stet says who may do what. src/emails.stet says when each email about a game is due, src/outbox.stet saves it, src/letters.stet words it, and src/game_mail.stet sends it.
+- site/ is the page. site/src/table.stet lays out a game, and site/src/sending.stet sends a move. Its tests are in src/scenes/, and open a tab for each person.
+
+The page uses Stet's look, data table, dialog, menus, toasts, avatars, icons and relative times. It leaves out the combobox, since a plain select is enough for a circle of friends, and tabs, since a game's notes and moves fit beside the map. The harvest chart is drawn by hand, as there's no part for charts.

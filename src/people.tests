@@ -96,3 +96,18 @@ test "an admin can disable another, even the first, but not themselves" with sce
     expect ann.send(Server.people.set_disabled(ann_id, true)) fails e and e.kind is :forbidden
   })
 }
+
+test "someone who is disabled and enabled before they accept has to be invited again"
+    with scenarios {
+  play(() => {
+    admin = signed_in("admin")
+    code = send_invitation(admin, "ann", :player)
+    for is_disabled in [true, false] {
+      _ = admin.send(Server.people.set_disabled(id_of(admin, "ann"), is_disabled))
+    }
+
+    expect anonymous().send(Server.reset.set_password(code, "a-password")) fails e
+      and e.code == "bad-link"
+    expect invited("ann") succeeds
+  })
+}

@@ -1,8 +1,8 @@
 // The host's screen.
-import test_tabs { BrowserTab, css }
+import test_tabs { BrowserTab, css, open_tab }
 import server/scenarios { becomes_true, wait }
 import ../../share/position { whole_game }
-import ../account { address_of, joined, signed_in }
+import ../account { address_of, join_by_form, joined, sign_in_by_form, signed_in }
 import ../games { make_moves }
 import ../main { play }
 import ../pairing { new_game, paired }
@@ -83,5 +83,22 @@ test "those who ask for a game are listed for the host in order, until they're p
 
     tabs[1].click("Never mind")
     expect becomes_true(5s, () => not host.is_visible("Waiting for a game"))
+  })
+}
+
+// These are the steps in README.md, under "Getting to the first move".
+test "the first admin and a friend who joins get to their first move" {
+  play(() => {
+    (admin, bo) = (open_tab("/"), open_tab("/", browser: "private"))
+    sign_in_by_form(admin, "Admin", "a-password")
+    join_by_form(bo, "Bo")
+    admin.click("Pair")
+    choose(admin, "Admin", "Bo")
+    admin.click("Start the game")
+    admin.click("Games")
+    admin.click(css(".game-card"))
+    admin.click("B3 in Westmark: empty")
+    admin.click("Make this move")
+    expect admin.is_visible("Bo's move") and becomes_true(5s, () => bo.is_visible("Your move"))
   })
 }
